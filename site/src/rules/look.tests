@@ -1,0 +1,45 @@
+// The look of a strip that spent these ticks in four baths at full strength.
+fn look_after(ticks: [Int]) -> Look {
+  Look.of(Bath.all.map(bath => Soak { bath, ticks: ticks[Int(bath)] }))
+}
+
+test "both ends of every safe span are perfect" {
+  look = look_after(each([60, 40, 80, 70], [100, 80, 150, 140]))
+  expect look.verdict() == "Perfect" and look.grade() == :perfect
+}
+
+test "one tick outside a span gives that bath's fault" {
+  expect look_after([59, 40, 80, 70]).verdict() == "Pale"
+  expect look_after([101, 40, 80, 70]).verdict() == "Muddy"
+  expect look_after([60, 39, 80, 70]).verdict() == "Streaked"
+  expect look_after([60, 81, 80, 70]).verdict() == "Warped"
+  expect look_after([60, 40, 79, 70]).verdict() == "Fogged"
+  expect look_after([60, 40, 151, 70]).verdict() == "Bleached"
+  expect look_after([60, 40, 80, 69]).verdict() == "Smudged"
+  expect look_after([60, 40, 80, 141]).verdict() == "Scorched"
+}
+
+test "a time that's perfect in a fresh bath falls short in a weak one" {
+  expect flaws_of(Soak { bath: :rinse, ticks: 40 }) == []
+  expect flaws_of(Soak { bath: :rinse, ticks: 40, strength: 70 })
+    == [Flaw { fault: :streaked, severity: 30 }]
+}
+
+test "a spent bath can leave both of its faults" {
+  expect flaws_of(Soak { bath: :rinse, ticks: 85, strength: 40 })
+    == [Flaw { fault: :streaked, severity: 15 }, Flaw { fault: :warped, severity: 5 }]
+}
+
+test "the worst flaw names the picture, and the earlier bath wins a tie" {
+  expect look_after([110, 20, 80, 70]).verdict() == "Streaked"
+  expect look_after([110, 90, 80, 70]).verdict() == "Muddy"
+}
+
+test "small flaws add up to a spoiled strip" {
+  expect look_after([125, 104, 80, 70]).grade() == :passable
+  expect look_after([125, 105, 80, 70]).grade() == :spoiled
+}
+
+test "a strip that's forgotten for a day is no worse than ruined" {
+  expect look_after([864_000, 40, 80, 70]).severity(:muddy) == 100
+}
