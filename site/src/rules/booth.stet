@@ -1,0 +1,191 @@
+// Where every strip is, and what the arm's clip can do about it. The time that the arm takes is
+// in arm.stet.
+import ./baths { Bath, Soak, Strength, full_strength, weakened }
+import ./people { Sitting }
+import ./strip { Station, Strip, following }
+
+// A strip comes out of a liquid with this many drops on it. They fall one by one while the arm
+// rests, and each one that's left takes some of the next bath's strength.
+pub const drops_when_lifted = 5
+pub const loss_per_drop = 3
+const ticks_per_drop = 3
+
+// Nothing drips into the developer, but each strip uses some of it up.
+pub const developer_wear = 2
+
+// What the clip does when it's lowered at a station.
+pub type Move = lift | put_back | pass_on
+
+pub type Refusal = empty(Station) | occupied(Station) | out_of_order(due: Station)
+
+pub type Booth {
+  // These are all the strips so far, oldest first. None is ever removed.
+  pub readonly strips: List<Strip> = [],
+  // This is the position in `strips` of the one that's on the arm.
+  pub readonly held: Size? = none,
+  pub readonly strengths: [Strength; 4] = [full_strength; 4],
+  wet_ticks: Size = 0,
+}
+  // Each bath holds one strip.
+  claim every later in 0..@strips.size {
+    every earlier in 0..later {
+      @strips[earlier].station != @strips[later].station or @strips[later].station.bath is none
+    }
+  }
+  // No strip overtakes another.
+  claim every later in 0..@strips.size {
+    every earlier in 0..later { Int(@strips[earlier].station) >= Int(@strips[later].station) }
+  }
+  // The arm holds an unfinished strip, and the oldest one from its station.
+  claim if @held is some(i) { i < @strips.size and @strips[i].station != :slot }
+  claim if @held is some(i) {
+    every earlier in 0..i { @strips[earlier].station != @strips[i].station }
+  }
+  // The strength that a strip records is the one that its bath really has.
+  claim every strip in @strips {
+    if strip.station.bath is some(bath) { strip.soaks[Int(bath)].strength == @strengths[Int(bath)] }
+  }
+
+pub fn Booth.new() -> Booth { Booth {} }
+
+pub fn Booth.strength(self, bath: Bath) -> Strength { @strengths[Int(bath)] }
+
+pub fn Booth.carried(self) -> read Strip? { @strips[try @held] }
+
+// The strips that lie at a station, oldest first. That leaves out the one on the arm.
+pub fn Booth.resting_at(self, station: Station) -> List<Strip> {
+  var found = List<Strip>()
+  for i, strip in @strips {
+    if strip.station == station and @held != i { found.push(strip) }
+  }
+
+  found
+}
+
+// A bath stays in use while its strip is on the arm, since the strip may be put back.
+pub fn Booth.is_in_use(self, bath: Bath) -> Bool {
+  @strips.any(strip => strip.station.bath == bath)
+}
+
+// How many drops are left on the strip that the arm carries.
+pub fn Booth.drops(self) -> Size { @wet_ticks.ceil_div(ticks_per_drop) }
+
+// Every strip that there was is still there, with its own four faces in the same order.
+pub spec fn keeps_faces(before: [Strip], after: [Strip]) -> Bool {
+  before.size <= after.size and every i in 0..before.size { after[i].sitting == before[i].sitting }
+}
+
+pub fn Booth.expose(edit self, sitting: Sitting) {
+  claim @strips == old @strips + [Strip(@strips.size, sitting)]
+
+  @strips.push(Strip(@strips.size + 1, sitting))
+}
+
+// Says what `work` would do at a station, or fails with the reason that it can do nothing.
+pub fn Booth.move_at(self, station: Station) -> Move fails Refusal {
+  // The arm is never stuck with a strip, since it can always put that strip back.
+  claim if @held is some(i) and @strips[i].station == station { succeeds }
+
+  strip = @carried() else {
+    has_strip = station != :slot and @strips.any(other => other.station == station)
+    if not has_strip { fail Refusal.empty(station) }
+    return :lift
+  }
+
+  if station == strip.station { return :put_back }
+  due = following(strip.station)
+  if station != due { fail Refusal.out_of_order(due) }
+  if station.bath is some(bath) and @is_in_use(bath) { fail Refusal.occupied(station) }
+  :pass_on
+}
+
+// Lets go of the strip that the arm carries, or else takes hold of the oldest one at the station.
+pub fn Booth.work(edit self, station: Station) fails Refusal {
+  claim if fails { identical(self, old self) }
+  claim @strips.size == old @strips.size and keeps_faces(old @strips, @strips)
+
+  // Moving strips about never rewrites the time that one has soaked, or in what.
+  claim every i, was in old @strips {
+    every j, soak in was.soaks { @strips[i].soaks.get(j) == soak }
+  }
+
+  // A strip that has drained does no harm to the next bath.
+  claim if old @drops() == 0 and station.bath is some(bath) {
+    @strength(bath) == (old self).strength(bath)
+  }
+
+  // One that hasn't takes away strength for each drop.
+  claim if succeeds
+      and old @held is some(i)
+      and old @strips[i].station != station
+      and station.bath is some(bath) {
+    @strength(bath) == max((old self).strength(bath) - 3 * old @drops(), 40)
+  }
+
+  match @move_at(station) {
+    :lift => {
+      @held = @strips.find_where(strip => strip.station == station)
+      is_liquid = station is :developer | :rinse | :fixer
+      @wet_ticks = if is_liquid { drops_when_lifted * ticks_per_drop } else { 0 }
+    }
+    :put_back => @let_go()
+    :pass_on => {
+      i = @held else panic("only a strip that's held can be passed on")
+      @pass_on(i, station)
+    }
+  }
+}
+
+fn Booth.pass_on(edit self, i: Size, station: Station) {
+  proved require @held == i and station == following(@strips[i].station)
+  proved require if station.bath is some(bath) { not @is_in_use(bath) }
+
+  if station.bath is some(bath) { @weaken(bath, @drops() * loss_per_drop) }
+  @let_go()
+  was_developing = @strips[i].station == :developer
+  @strips[i].move_on(@strengths)
+  if was_developing { @weaken(:developer, developer_wear) }
+}
+
+fn Booth.let_go(edit self) {
+  @held = none
+  @wet_ticks = 0
+}
+
+fn Booth.weaken(edit self, bath: Bath, loss: Size) {
+  proved require not @is_in_use(bath)
+
+  @strengths[Int(bath)] = weakened(@strength(bath), loss)
+}
+
+// Lets one tick pass for every strip.
+pub fn Booth.tick(edit self) {
+  claim @strips.size == old @strips.size and keeps_faces(old @strips, @strips)
+
+  // A strip gains a tick in the bath that it's lying in, and in no other.
+  claim every i, was in old @strips {
+    every j, soak in was.soaks {
+      is_soaking = was.station.bath == soak.bath and @held != i
+      @strips[i].soaks[j].ticks == soak.ticks + (if is_soaking { 1 } else { 0 })
+        and @strips[i].soaks[j].strength == soak.strength
+    }
+  }
+
+  for i in 0..@strips.size { @strips[i].tick(is_on_arm: @held == i) }
+}
+
+// Lets the strip on the arm drip for one tick.
+pub fn Booth.drain(edit self) {
+  if @wet_ticks > 0 { @wet_ticks -= 1 }
+}
+
+// A bath can't be changed under a strip, so a strip meets just one strength in each bath.
+pub fn Booth.can_renew(self, bath: Bath) -> Bool {
+  @strength(bath) < full_strength and not @is_in_use(bath)
+}
+
+pub fn Booth.renew(edit self, bath: Bath) {
+  require @can_renew(bath)
+
+  @strengths[Int(bath)] = full_strength
+}

@@ -1,0 +1,55 @@
+// A strip of paper, and the stations that it passes on its way through the booth.
+import ./baths { Bath, Soak, Strength }
+import ./look { Look }
+import ./people { Sitting }
+
+// These are in order along the arm's rail.
+pub table Station | title: Str  | bath: Bath? {
+  camera          | "Camera"    | none
+  developer       | "Developer" | :developer
+  rinse           | "Rinse"     | :rinse
+  fixer           | "Fixer"     | :fixer
+  dryer           | "Dryer"     | :dryer
+  slot            | "Slot"      | none
+}
+
+pub table following(station: Station) -> Station {
+  :camera         => :developer
+  :developer      => :rinse
+  :rinse          => :fixer
+  :fixer          => :dryer
+  :dryer or :slot => :slot
+}
+
+pub type Strip {
+  pub readonly key number: Int,
+  pub readonly sitting: Sitting,
+  // A strip that's on the arm still counts as being at the station that it was lifted from.
+  pub readonly station: Station = :camera,
+  pub readonly soaks: List<Soak> = [],
+  // The ticks from leaving the camera to reaching the slot, which is how long its customer waits.
+  pub readonly age: Size = 0,
+}
+  // It has been in each bath up to where it is, once and in order.
+  claim @soaks.size == min(Int(@station), 4)
+  claim every i in 0..@soaks.size { Int(@soaks[i].bath) == i }
+
+pub fn Strip.new(number: Int, sitting: Sitting) -> Strip { Strip { number, sitting } }
+
+pub fn Strip.look(self) -> Look { Look.of(@soaks) }
+
+// This is none for a strip that isn't at a bath.
+pub fn Strip.current_soak(self) -> Soak? {
+  if @station.bath is none { none } else { @soaks.last() }
+}
+
+// Moves to the next station. If that's a bath, a soak begins at the strength that it has now.
+pub fn Strip.move_on(edit self, strengths: [Strength; 4]) {
+  @station = following(@station)
+  if @station.bath is some(bath) { @soaks.push(Soak { bath, strength: strengths[Int(bath)] }) }
+}
+
+pub fn Strip.tick(edit self, is_on_arm: Bool) {
+  if @station != :slot { @age += 1 }
+  if @station.bath is some(bath) and not is_on_arm { @soaks[Int(bath)].ticks += 1 }
+}
