@@ -16,7 +16,7 @@ pub const developer_wear = 2
 // What the clip does when it's lowered at a station.
 pub type Move = lift | put_back | pass_on
 
-pub type Refusal = empty(Station) | occupied(Station) | out_of_order(due: Station)
+pub type Refusal = empty(Station) | occupied(Station) | out_of_order(due: Station) | too_many_orders
 
 pub type Booth {
   // These are all the strips so far, oldest first. None is ever removed.

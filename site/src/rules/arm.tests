@@ -1,0 +1,70 @@
+import ./people { crowd }
+
+data Bench { arm: Arm, booth: Booth }
+
+// Two strips wait at the camera, and the arm has been given these orders.
+fn bench_with(orders: [Station]) -> Bench {
+  var bench = Bench { arm: Arm(), booth: Booth() }
+  for sitting in crowd(1, 2) { bench.booth.expose(sitting) }
+  for station in orders { bench.order(station) }
+  bench
+}
+
+fn Bench.order(edit self, station: Station) { @arm.order(station, @booth) }
+
+fn Bench.run(edit self, ticks: Int) {
+  for _ in 0..ticks { @arm.tick(edit @booth) }
+}
+
+test "a lift takes 4 ticks, and the next station is reached and dipped in 12 more" {
+  var bench = bench_with([:camera, :developer])
+  bench.run(3)
+  expect bench.booth.held is none
+  bench.run(1)
+  expect bench.booth.held == 0
+  bench.run(11)
+  expect bench.booth.strips[0].station == :camera
+  bench.run(1)
+  expect bench.booth.strips[0].station == :developer and bench.booth.held is none
+}
+
+test "an order is judged by where the earlier orders will leave things" {
+  expect bench_with([:developer]) fails Refusal.empty(:developer)
+  expect bench_with([:camera, :fixer]) fails Refusal.out_of_order(:developer)
+  expect bench_with([:camera, :developer, :camera, :developer]) fails Refusal.occupied(:developer)
+}
+
+test "the arm remembers four orders and no more" {
+  var bench = bench_with([:camera, :developer])
+  bench.run(20)
+  for station in [Station.developer, :rinse, :camera, :developer] { bench.order(station) }
+  expect bench.order(:rinse) fails Refusal.too_many_orders
+}
+
+test "an order that's repeated before the arm is back up counts once" {
+  (delay, held) = each((0, some(0)), (7, some(0)), (8, none))
+  var bench = bench_with([:camera])
+  bench.run(delay)
+  bench.order(:camera)
+  bench.run(30)
+  expect bench.booth.held == held
+}
+
+test "a strip drains while the arm rests, and not while it moves" {
+  (pause, strength) = each((0, 85), (6, 91), (15, 100))
+  var bench = bench_with([:camera, :developer])
+  bench.run(20)
+  bench.order(:developer)
+  bench.run(8 + pause)
+  bench.order(:rinse)
+  bench.run(8)
+  expect bench.booth.strength(:rinse) == strength
+}
+
+test "canceling at any point before the dip leaves the strip on the arm, over a station" {
+  var bench = bench_with([:camera, :developer])
+  bench.run(each(4..16))
+  bench.arm.cancel()
+  bench.run(4)
+  expect bench.arm.is_resting() and bench.booth.held == 0
+}
