@@ -1,0 +1,91 @@
+// A shift in the booth: the customers sit one after another, whatever the arm is doing.
+import ./arm { Arm }
+import ./baths { Bath }
+import ./booth { Booth, Refusal }
+import ./people { Face, Person, Sitting, crowd, faces_per_strip }
+import ./strip { Station, Strip }
+
+// `gap` is the number of ticks between one strip and the next.
+pub table Rota | title: Str       | customers: Size | gap: Int {
+  tuesday      | "Quiet Tuesday"  | 4               | 300
+  fair         | "Saturday Fair"  | 7               | 220
+  new_year     | "New Year's Eve" | 10              | 160
+}
+
+// The first customer is quick, so that there's soon something to do.
+const first_sitting_ticks = 50
+
+pub const refills_per_shift = 2
+
+pub type Shift {
+  pub readonly rota: Rota,
+  pub readonly sittings: List<Sitting>,
+  pub readonly booth: Booth = Booth(),
+  pub readonly arm: Arm = Arm(),
+  pub readonly refills: Size = refills_per_shift,
+  // This is how long the customer who's at the camera has been sitting there.
+  seated_ticks: Size = 0,
+}
+  // Every strip has its own customer's four faces, in the order they were taken.
+  claim @booth.strips.size <= @sittings.size
+  claim every i in 0..@booth.strips.size { @booth.strips[i].sitting == @sittings[i] }
+
+pub fn Shift.new(rota: Rota, seed: Int) -> Shift {
+  Shift { rota, sittings: crowd(seed, rota.customers) }
+}
+
+pub fn Shift.tick(edit self) {
+  @booth.tick()
+  @arm.tick(edit @booth)
+
+  sitting = @sittings.get(@booth.strips.size) else return
+  @seated_ticks += 1
+  if @seated_ticks < @sitting_ticks() { return }
+  @booth.expose(sitting)
+  @seated_ticks = 0
+}
+
+fn Shift.sitting_ticks(self) -> Int {
+  if @booth.strips.is_empty() { first_sitting_ticks } else { @rota.gap }
+}
+
+pub fn Shift.order(edit self, station: Station) fails Refusal { @arm.order(station, @booth) }
+
+pub fn Shift.cancel_orders(edit self) { @arm.cancel() }
+
+pub fn Shift.can_renew(self, bath: Bath) -> Bool { @refills > 0 and @booth.can_renew(bath) }
+
+// Brings a bath back to full strength, or does nothing if that can't be done now.
+pub fn Shift.renew(edit self, bath: Bath) {
+  if not @can_renew(bath) { return }
+  @booth.renew(bath)
+  @refills -= 1
+}
+
+// The strips that have reached their customers, oldest first.
+pub fn Shift.album(self) -> List<Strip> { @booth.resting_at(:slot) }
+
+pub fn Shift.is_over(self) -> Bool {
+  @booth.strips.size == @sittings.size and @booth.strips.all(strip => strip.station == :slot)
+}
+
+// What the camera sees. `face` is the one that's being pulled now.
+pub data Pose { person: Person, face: Face, taken: List<Face>, ticks_left: Int }
+
+// A customer holds each face for this long after its flash.
+const hold_ticks = 4
+
+// The four flashes and the strip's arrival are evenly spaced over a sitting.
+pub fn Shift.pose(self) -> Pose? {
+  sitting = try @sittings.get(@booth.strips.size)
+  spacing = @sitting_ticks() / (faces_per_strip + 1)
+  Pose {
+    person: sitting.person,
+    face: sitting.faces.get(max(@seated_ticks - hold_ticks, 0) / spacing) else Face {},
+    taken: sitting.faces[..@seated_ticks / spacing],
+    ticks_left: @sitting_ticks() - @seated_ticks,
+  }
+}
+
+// The customers who have yet to sit down.
+pub fn Shift.queue(self) -> [Sitting] { @sittings[min(@booth.strips.size + 1, @sittings.size)..] }

@@ -1,0 +1,76 @@
+import ./strip { following }
+
+fn Shift.run(edit self, ticks: Int) {
+  for _ in 0..ticks { @tick() }
+}
+
+test "strips keep coming though the arm does nothing" {
+  (ticks, strips, queue) = each((49, 0, 3), (50, 1, 2), (349, 1, 2), (350, 2, 1), (5000, 4, 0))
+  var shift = Shift(:tuesday, 1)
+  shift.run(ticks)
+  expect shift.booth.resting_at(:camera).size == strips and shift.queue().size == queue
+  expect not shift.is_over()
+}
+
+test "each strip has the faces that were being pulled when its four flashes fired" {
+  var shift = Shift(each(Rota.all), 7), caught = List<Face>()
+  while shift.pose() is some(before) {
+    shift.tick()
+    if shift.pose() is some(now) and now.taken.size > before.taken.size { caught.push(now.face) }
+  }
+
+  expect caught.size == 4 * shift.rota.customers
+  for i, strip in shift.booth.strips { expect caught[4 * i..4 * i + 4] == strip.sitting.faces[..] }
+}
+
+test "there are two refills, and none is spent on a bath that's fresh or in use" {
+  var shift = Shift(:tuesday, 1)
+  shift.run(50)
+  for station in [Station.camera, :developer, :developer, :rinse, :rinse, :fixer, :fixer, :dryer] {
+    shift.renew(:dryer)
+    shift.order(station)
+    shift.run(20)
+  }
+
+  // Each pause was 12 ticks, which left one drop on the strip.
+  for bath in [Bath.dryer, :fixer, :fixer, :rinse, :developer] { shift.renew(bath) }
+  expect shift.booth.strengths == [98, 100, 100, 97] and shift.refills == 0
+}
+
+type Act = order(Station) | advance(from: Station) | cancel | renew(Bath) | wait(ticks: u8)
+
+// The stopwatch looks only at which strips are lying in the tanks before each tick.
+test "whatever the player does, the soaks agree with a stopwatch" (acts: List<Act>) {
+  var shift = Shift(:new_year, 1), stopwatch = Map<(Int, Bath), Int>()
+  shift.run(400)
+  for act in acts {
+    shift.act(act) catch _ { continue }
+    :wait(ticks) = act else continue
+    for _ in 0..ticks {
+      for i, strip in shift.booth.strips {
+        if strip.station.bath is some(bath) and shift.booth.held != i {
+          stopwatch.get_or_insert((i, bath), 0) += 1
+        }
+      }
+
+      shift.tick()
+    }
+  }
+
+  for i, strip in shift.booth.strips {
+    for soak in strip.soaks { expect soak.ticks == (stopwatch.get((i, soak.bath)) else 0) }
+  }
+}
+
+fn Shift.act(edit self, act: Act) {
+  match act {
+    :order(station) => @order(station)
+    :advance(from) => {
+      @order(from)
+      @order(following(from))
+    }
+    :cancel => @cancel_orders()
+    :renew(bath) => @renew(bath)
+    :wait(_) => {}
+  }
+}
