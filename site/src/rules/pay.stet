@@ -32,7 +32,7 @@ pub fn pay_for(strip: Strip) -> Int { pay(strip.look().grade(), strip.age) }
 pub fn takings(album: [Strip]) -> Int { album.sum(pay_for) }
 
 // Each star takes this percentage of the most that the customers could have paid.
-pub const star_percents = [40, 65, 90]
+pub const star_percents = [40, 60, 80]
 
 pub fn stars(cents: Int, customers: Size) -> Int {
   star_percents.count(percent => cents * 100 >= percent * customers * best_pay)

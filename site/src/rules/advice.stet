@@ -1,0 +1,60 @@
+// What an old hand would do next. The advice is sound but doesn't look ahead, so it's enough for
+// a quiet shift and leaves room to do better on a busy one.
+import ./booth { Booth }
+import ./shift { Shift }
+import ./strip { Station, Strip, following }
+
+pub type Advice =
+  | wait_for_customer
+  | wait_for_baths
+  | drain(before: Station)
+  | lift(Station)
+  | pass_on(Station)
+  | soak_longer(Station)
+  | make_room(Station)
+
+// This goes by where the arm's orders will leave things, so it's never what was just ordered.
+pub fn advise(shift: Shift) -> Advice {
+  booth = shift.arm.plan(shift.booth)
+  if booth.carried() is some(strip) { return advise_carrying(booth, strip) }
+
+  movable = booth.strips.filter(strip => is_done(strip) and has_room_after(booth, strip.station))
+  if movable.min_by(ticks_to_spare) is some(strip) { return :lift(strip.station) }
+  if not booth.resting_at(:camera).is_empty() and has_room_after(booth, :camera) {
+    return :lift(:camera)
+  }
+
+  if booth.strips.all(strip => strip.station == :slot) {
+    :wait_for_customer
+  } else {
+    :wait_for_baths
+  }
+}
+
+fn advise_carrying(booth: Booth, strip: Strip) -> Advice {
+  if strip.station != :camera and not is_done(strip) { return :soak_longer(strip.station) }
+  if not has_room_after(booth, strip.station) { return :make_room(strip.station) }
+  next = following(strip.station)
+  if booth.drops() > 0 { :drain(next) } else { :pass_on(next) }
+}
+
+// The station to send the arm to, unless the advice is to wait.
+pub fn Advice.station(self) -> Station? {
+  match self {
+    :lift(station) | :pass_on(station) | :soak_longer(station) | :make_room(station) => station
+    :wait_for_customer | :wait_for_baths | :drain(_) => none
+  }
+}
+
+fn is_done(strip: Strip) -> Bool {
+  strip.current_soak() is some(soak) and soak.progress() != :early
+}
+
+fn ticks_to_spare(strip: Strip) -> Int {
+  soak = strip.current_soak() else panic("only a strip in a bath has a time limit")
+  soak.bath.longest - soak.ticks
+}
+
+fn has_room_after(booth: Booth, station: Station) -> Bool {
+  not (following(station).bath is some(bath) and booth.is_in_use(bath))
+}

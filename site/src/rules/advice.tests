@@ -1,0 +1,80 @@
+import ./arm { full_depth, place_of }
+import ./pay { stars, takings }
+import ./shift { Rota }
+
+// The advice on New Year's Eve, after each order has been given and followed by that many ticks.
+fn advice_after(steps: [(Station, Int)]) -> Advice {
+  var shift = Shift(:new_year, 1)
+  for _ in 0..210 { shift.tick() }
+  for (station, ticks) in steps {
+    shift.order(station)
+    for _ in 0..ticks { shift.tick() }
+  }
+
+  advise(shift)
+}
+
+test "the advice walks a strip through its first bath" {
+  expect advise(Shift(:tuesday, 1)) == :wait_for_customer
+  expect advice_after([]) == :lift(:camera)
+  expect advice_after([(:camera, 0)]) == :pass_on(:developer)
+  expect advice_after([(:camera, 0), (:developer, 75)]) == :wait_for_baths
+  expect advice_after([(:camera, 0), (:developer, 76)]) == :lift(:developer)
+  expect advice_after([(:camera, 0), (:developer, 76), (:developer, 22)]) == :drain(:rinse)
+  expect advice_after([(:camera, 0), (:developer, 76), (:developer, 23)]) == :pass_on(:rinse)
+}
+
+test "a strip that's lifted too soon, or with nowhere to go, should be put back" {
+  expect advice_after([(:camera, 0), (:developer, 30), (:developer, 9)]) == :soak_longer(:developer)
+  expect advice_after([
+    (:camera, 0), (:developer, 76), (:developer, 0), (:rinse, 20),
+    (:camera, 0), (:developer, 90), (:developer, 9),
+  ]) == :make_room(:developer)
+}
+
+test "following the advice, even half a second late, makes a quiet shift perfect" {
+  ticks_per_look = each(1, 5)
+  var shift = Shift(:tuesday, 1)
+  while not shift.is_over() {
+    if shift.arm.orders.is_empty() and advise(shift).station() is some(to) { shift.order(to) }
+    for _ in 0..ticks_per_look { shift.tick() }
+  }
+
+  expect takings(shift.album()) == 400
+}
+
+test "a steady round, with the arm sent early, earns three stars on the busy shifts" {
+  var shift = Shift(each(Rota.new_year, Rota.fair), 1)
+  while not shift.is_over() {
+    wait_for_camera(edit shift)
+    for station in [Station.camera, :dryer, :developer, :fixer, :rinse] {
+      if not shift.booth.resting_at(station).is_empty() { move_along(edit shift, station) }
+    }
+  }
+
+  expect stars(takings(shift.album()), shift.rota.customers) == 3
+}
+
+fn move_along(edit shift: Shift, from: Station) {
+  while shift.booth.resting_at(from)[0].current_soak() is some(soak) {
+    journey = shift.arm.depth + (shift.arm.place - place_of(from)).abs() + full_depth
+    if soak.ticks + journey >= soak.needed() { break }
+    shift.tick()
+  }
+
+  for station in [from, following(from)] {
+    // A strip would bleach in the fixer while the arm waited at the camera, so it's held back.
+    if station == :fixer and from == :rinse { wait_for_camera(edit shift, ticks_early: 8) }
+    while shift.arm.is_repeat(station) { shift.tick() }
+    shift.order(station)
+    while not shift.arm.orders.is_empty() or shift.booth.drops() > 0 { shift.tick() }
+  }
+}
+
+fn wait_for_camera(edit shift: Shift, ticks_early: Int = 0) {
+  while shift.booth.resting_at(:camera).is_empty()
+      and shift.pose() is some(pose)
+      and pose.ticks_left > ticks_early {
+    shift.tick()
+  }
+}
