@@ -1,14 +1,14 @@
-import ./art/portrait { Portrait }
+import ./art/print { PrintPicture }
+import ./rules/look { Fault, Flaw, Look }
 import ./rules/people { crowd }
 
 view Page() {
-  <main>
-    for i, sitting in crowd(1, 12) key i {
-      for j, face in sitting.faces key j {
-        <svg viewBox="0 0 100 100" width="150" role="img" aria-label={face.expression.title}>
-          <Portrait person={sitting.person} face={face}/>
-        </svg>
-      }
+  <main class="row">
+    for i, sitting in crowd(1, 16) key i {
+      flaw = Flaw { fault: Fault.all[i % 8], severity: if i < 8 { 8 } else { 60 } }
+      <div style.width="9rem">
+        <PrintPicture sitting={sitting} look={Look { flaws: [flaw] }} id={i}/>
+      </div>
     }
   </main>
 }

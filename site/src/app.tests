@@ -1,5 +1,7 @@
 import test_tabs { css, open_tab }
 
-test "every face in the crowd is drawn" with test_tabs {
-  expect open_tab("/").count(css("[data-expression]")) == 48
+test "each print has four faces and its flaw" with test_tabs {
+  tab = open_tab("/")
+  expect tab.count(css("[data-expression]")) == 64
+  expect tab.count(css("[data-fault=muddy]")) == 2
 }
