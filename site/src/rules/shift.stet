@@ -51,6 +51,13 @@ fn Shift.sitting_ticks(self) -> Int {
 
 pub fn Shift.order(edit self, station: Station) fails Refusal { @arm.order(station, @booth) }
 
+// Where the arm will be after the next tick, so that it can be drawn on its way there.
+pub fn Shift.next_arm(self) -> Arm {
+  var arm = copy @arm, booth = copy @booth
+  arm.tick(edit booth)
+  arm
+}
+
 pub fn Shift.cancel_orders(edit self) { @arm.cancel() }
 
 pub fn Shift.can_renew(self, bath: Bath) -> Bool { @refills > 0 and @booth.can_renew(bath) }

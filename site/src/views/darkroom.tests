@@ -1,0 +1,39 @@
+import test_tabs { css, wait }
+
+import /site/src/playing { first_strip_waiting, send }
+
+with test_tabs
+
+test "the arm is drawn taking a strip from the camera to the developer" {
+  tab = first_strip_waiting()
+  expect tab.count(css("[data-station=camera] [data-strip]")) == 1
+  send(tab, "Camera", 1s)
+  expect tab.count(css(".clip [data-strip]")) == 1 and tab.count(css("[data-strip]")) == 1
+  expect tab.attribute(css(".arm"), "transform") == "translate(75 0)"
+  send(tab, "Developer", 2s)
+  expect tab.count(css("[data-station=developer] [data-strip]")) == 1
+  expect tab.count(css("[data-strip]")) == 1
+  expect tab.attribute(css(".arm"), "transform") == "translate(225 0)"
+}
+
+test "a picture comes up in the developer, and then turns muddy" {
+  tab = first_strip_waiting()
+  send(tab, "Camera", 1s)
+  send(tab, "Developer", 3800ms)
+  expect tab.attribute(css("[data-strip] [data-fault=pale]"), "opacity") == "0.625"
+  wait(3s)
+  expect tab.count(css("[data-strip] [data-fault]")) == 0
+  wait(9s)
+  expect tab.attribute(css("[data-strip] [data-fault=muddy]"), "opacity") == "0.625"
+}
+
+test "five drops hang from a lifted strip, and fall one by one" {
+  tab = first_strip_waiting()
+  send(tab, "Camera", 1s)
+  send(tab, "Developer", 2s)
+  send(tab, "Developer", 800ms)
+  for drops in reverse 0..=5 {
+    expect tab.count(css(".drop")) == drops
+    wait(300ms)
+  }
+}
