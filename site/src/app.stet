@@ -1,12 +1,5 @@
-import ./game
-import ./rules/strip { Station }
-import ./views/darkroom { Darkroom }
+import ./views/stations { Stations }
 
 view Page() {
-  <main class="dark">
-    <Darkroom/>
-    for station in Station.all {
-      <button on.click={game.order(station)}>{station.title}</button>
-    }
-  </main>
+  <main class="dark"><Stations/></main>
 }

@@ -1,9 +1,11 @@
 // The shift that's being played, and the clock that drives it.
-import ./rules/baths { ticks_per_second }
+import ./rules/baths { Bath, ticks_per_second }
 import ./rules/shift { Shift }
 import ./rules/strip { Station }
 
 pub var shift = Shift(:tuesday, 1)
+
+pub live plan = @shift.arm.plan(@shift.booth)
 
 // How much of the next tick has gone by, from 0 to 1.
 pub var tick_fraction = 0.0
@@ -29,3 +31,5 @@ task keep_time {
 pub fn order(station: Station) {
   @shift.order(station) catch _ { return }
 }
+
+pub fn renew(bath: Bath) { @shift.renew(bath) }

@@ -1,0 +1,21 @@
+.gauge {
+  position: relative;
+  display: block;
+  width: 100%;
+  height: 10px;
+  border-radius: 5px;
+  background: linear-gradient(to right, #5b4641 80%, #a5392d 80%);
+}
+
+.safe { position: absolute; inset-block: 0; background: var(--ready) }
+
+.needle {
+  position: absolute;
+  inset-block: -4px;
+  width: 4px;
+  margin-left: -2px;
+  border-radius: 2px;
+  background: #fff;
+  box-shadow: 0 0 0 2px var(--night);
+  transition: left 0.1s linear;
+}

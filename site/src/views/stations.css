@@ -1,0 +1,108 @@
+.stations {
+  position: relative;
+  display: grid;
+  grid-template-columns: repeat(6, minmax(0, 1fr));
+  container-type: inline-size;
+  font-variant-numeric: tabular-nums;
+  user-select: none;
+}
+
+.scene { position: absolute; inset: 0 0 auto }
+
+.lever {
+  --tone: var(--dim);
+  position: relative;
+  display: block;
+  width: 100%;
+  padding: 0;
+  border-radius: 0;
+  background: none;
+  text-align: center;
+  outline-offset: -3px;
+  touch-action: manipulation;
+}
+
+@media (hover: hover) {
+  .lever:hover { background: linear-gradient(#ffffff05, #ffffff14) }
+}
+
+.ready { --tone: var(--ready) }
+.urgent { --tone: var(--urgent) }
+.overdue { --tone: var(--overdue) }
+
+/* This is the station's share of the darkroom's picture. */
+.above {
+  display: flex;
+  gap: 2px;
+  align-items: center;
+  justify-content: center;
+  aspect-ratio: 150 / 440;
+}
+
+:is(.ready, .urgent, .overdue) .above {
+  background: linear-gradient(transparent 70%, color-mix(in srgb, var(--tone) 30%, transparent));
+  box-shadow: 0 -5px var(--tone) inset;
+}
+
+.order {
+  width: 1.7em;
+  border-radius: 50%;
+  background: var(--cream);
+  color: var(--night);
+  font-weight: 700;
+  line-height: 1.7;
+  box-shadow: 0 0 0 2px var(--night);
+}
+
+.name { display: block; padding: 0.55rem 0; font: 700 0.95rem var(--font-heading) }
+kbd { margin-right: 0.4em; vertical-align: 0.1em }
+
+.readout {
+  display: grid;
+  grid-template: 10px 1.7em 2.2em / minmax(0, 1fr);
+  gap: 3px;
+  align-items: center;
+  padding: 0 8% 0.3rem;
+  font-size: 0.85rem;
+}
+
+.count { grid-row: span 2; color: var(--dim) }
+.count b { color: var(--cream); font-size: 1.5em }
+.time { color: var(--tone); white-space: nowrap }
+
+.job {
+  display: grid;
+  place-items: center;
+  height: 100%;
+  border-radius: 6px;
+  background: #0003;
+  color: var(--dim);
+  line-height: 1.05;
+}
+
+.possible { background: #5a3a31; color: var(--cream); font-weight: 600; box-shadow: 0 2px #0008 }
+
+.foot {
+  display: flex;
+  flex-wrap: wrap;
+  gap: 0 0.5em;
+  align-items: center;
+  justify-content: center;
+  height: 2.1rem;
+  margin: 0;
+  color: var(--dim);
+  font-size: 0.78rem;
+  text-align: center;
+}
+
+.foot button { min-height: 1.5rem; height: 1.5rem; padding: 0 0.6em; font-size: inherit }
+.weak { color: var(--urgent); font-weight: 700 }
+
+@container (width < 46rem) {
+  kbd { display: none }
+  .name { font: 700 clamp(0.62rem, 2.9cqw, 0.9rem) var(--font-sans) }
+  .readout { grid-template-rows: 10px 2.8em 3.6em; padding-inline: 3px; font-size: 0.7rem }
+  .time { white-space: normal; line-height: 1.2 }
+  .time b, .count b { display: block }
+  .foot { align-content: start; height: 3rem; font-size: 0.7rem }
+}
