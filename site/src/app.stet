@@ -1,5 +1,6 @@
+import ./views/coach { Coach }
 import ./views/stations { Stations }
 
 view Page() {
-  <main class="dark"><Stations/></main>
+  <main class="dark"><Stations/><Coach/></main>
 }

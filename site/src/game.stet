@@ -1,4 +1,6 @@
 // The shift that's being played, and the clock that drives it.
+import ./rules/advice { advise }
+import ./rules/booth { Refusal }
 import ./rules/baths { Bath, ticks_per_second }
 import ./rules/shift { Shift }
 import ./rules/strip { Station }
@@ -6,6 +8,10 @@ import ./rules/strip { Station }
 pub var shift = Shift(:tuesday, 1)
 
 pub live plan = @shift.arm.plan(@shift.booth)
+pub live advice = advise(@shift)
+
+// This is why the last order was refused, for as long as that's shown.
+pub var refusal: Refusal? = none
 
 // How much of the next tick has gone by, from 0 to 1.
 pub var tick_fraction = 0.0
@@ -29,7 +35,18 @@ task keep_time {
 }
 
 pub fn order(station: Station) {
-  @shift.order(station) catch _ { return }
+  @refusal = none
+  @shift.order(station) catch reason { show_refusal(reason) }
 }
+
+action show_refusal(reason: Refusal) {
+  restart if running
+
+  @refusal = reason
+  await sleep(2500ms)
+  @refusal = none
+}
+
+pub fn cancel_orders() { @shift.cancel_orders() }
 
 pub fn renew(bath: Bath) { @shift.renew(bath) }

@@ -1,6 +1,8 @@
 // What the page says about a shift.
+import ./rules/advice { Advice }
+import ./rules/arm { most_orders }
 import ./rules/baths { Progress, Soak, seconds }
-import ./rules/booth { Booth }
+import ./rules/booth { Booth, Refusal }
 import ./rules/strip { Station }
 
 // What the arm would do if it were sent to a station, or none if it would be refused.
@@ -27,4 +29,27 @@ pub table progress_word(progress: Progress) -> Str {
   :ready   => "Ready"
   :urgent  => "Hurry!"
   :overdue => "Too long!"
+}
+
+pub fn advice_line(advice: Advice) -> Text {
+  match advice {
+    :wait_for_customer => "Four flashes, and then a strip drops from the camera."
+    :wait_for_baths => "Let it soak. Lift a strip when its needle is in the green."
+    :drain(next) => "Hold still while it drips, or the drops will weaken the {next.name}."
+    :lift(:camera) => "A strip is waiting. Lift it from the camera."
+    :lift(station) => "The strip in the {station.name} is done. Lift it out."
+    :pass_on(station) => "Now take it to the {station.name}."
+    :soak_longer(station) => "That strip needs longer in the {station.name}. You can put it back."
+    :make_room(_) => "The next bath is taken. Put this strip back, and move the one ahead."
+  }
+}
+
+pub fn refusal_line(refusal: Refusal) -> Text {
+  match refusal {
+    :empty(:slot) => "The slot is for finished strips. Bring one from the dryer."
+    :empty(station) => "There's nothing to lift from the {station.name}."
+    :occupied(station) => "The {station.name} holds one strip, and it's taken."
+    :out_of_order(due) => "That strip has to go to the {due.name} next."
+    :too_many_orders => "The arm can only remember {most_orders} orders."
+  }
 }

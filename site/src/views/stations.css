@@ -22,6 +22,9 @@
   touch-action: manipulation;
 }
 
+/* A click would be lost if the label under the pointer were replaced before it ended. */
+.lever > * { pointer-events: none }
+
 @media (hover: hover) {
   .lever:hover { background: linear-gradient(#ffffff05, #ffffff14) }
 }
@@ -81,6 +84,7 @@ kbd { margin-right: 0.4em; vertical-align: 0.1em }
 }
 
 .possible { background: #5a3a31; color: var(--cream); font-weight: 600; box-shadow: 0 2px #0008 }
+.advised { background: var(--brass); color: var(--night) }
 
 .foot {
   display: flex;

@@ -1,0 +1,18 @@
+.coach {
+  display: grid;
+  grid-template-columns: auto 1fr auto;
+  gap: 0.6rem;
+  align-items: center;
+  min-height: 2.9rem;
+  padding: 0.3rem 0.8rem;
+  border-top: 1px solid var(--edge);
+  background: #0004;
+  color: var(--brass);
+}
+
+p { margin: 0; color: var(--cream); line-height: 1.25 }
+.refused { background: #6b1f1a }
+
+@media (width < 46rem) {
+  .coach { min-height: 3.9rem; font-size: 0.85rem }
+}

@@ -1,0 +1,34 @@
+import test_tabs { css, wait }
+
+import /site/src/playing { first_strip_waiting, send }
+
+with test_tabs
+
+test "the advice is in words, and its station is lit" {
+  tab = first_strip_waiting()
+  expect tab.texts(css(".coach p")) == ["A strip is waiting. Lift it from the camera."]
+  expect tab.texts(css(".advised")) == ["Lift Pearl"]
+  send(tab, "Camera", 1s)
+  expect tab.texts(css(".coach p")) == ["Now take it to the developer."]
+  expect tab.texts(css(".advised")) == ["Dip Pearl"]
+}
+
+test "a refusal is explained until it fades or a good order is given" {
+  tab = first_strip_waiting()
+  tab.click("Fixer")
+  expect tab.texts(css(".coach p")) == ["There's nothing to lift from the fixer."]
+  tab.click("Camera")
+  expect tab.count(css(".refused")) == 0
+  tab.click("Rinse")
+  expect tab.texts(css(".refused p")) == ["That strip has to go to the developer next."]
+  wait(3s)
+  expect tab.count(css(".refused")) == 0
+}
+
+test "stopping the arm forgets its orders, and it keeps hold of its strip" {
+  tab = first_strip_waiting()
+  tab.click("Camera")
+  send(tab, "Developer", 1s)
+  send(tab, "Stop arm", 2s)
+  expect tab.count(css(".clip [data-strip]")) == 1 and tab.is_disabled("Stop arm")
+}
