@@ -15,10 +15,12 @@
   --overdue: #ff7a68;
 }
 
-body {
+html {
   background: radial-gradient(90rem 50rem at 60% 0, #38171a, transparent) no-repeat var(--night);
   color: var(--cream);
 }
+
+body { background: none; color: inherit }
 
 .print {
   display: block;

@@ -1,6 +1,12 @@
 import ./views/coach { Coach }
+import ./views/front { Front }
 import ./views/stations { Stations }
 
 view Page() {
-  <main class="dark"><Stations/><Coach/></main>
+  <main class="dark">
+    <div class="booth">
+      <Front/>
+      <section aria-label="Behind the wall"><Stations/><Coach/></section>
+    </div>
+  </main>
 }

@@ -8,6 +8,7 @@ import ./rules/strip { Station }
 pub var shift = Shift(:tuesday, 1)
 
 pub live plan = @shift.arm.plan(@shift.booth)
+pub live album = @shift.album()
 pub live advice = advise(@shift)
 
 // This is why the last order was refused, for as long as that's shown.

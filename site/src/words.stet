@@ -3,7 +3,7 @@ import ./rules/advice { Advice }
 import ./rules/arm { most_orders }
 import ./rules/baths { Progress, Soak, seconds }
 import ./rules/booth { Booth, Refusal }
-import ./rules/strip { Station }
+import ./rules/strip { Station, Strip }
 
 // What the arm would do if it were sent to a station, or none if it would be refused.
 pub fn job_at(booth: Booth, station: Station) -> Text? {
@@ -51,5 +51,28 @@ pub fn refusal_line(refusal: Refusal) -> Text {
     :occupied(station) => "The {station.name} holds one strip, and it's taken."
     :out_of_order(due) => "That strip has to go to the {due.name} next."
     :too_many_orders => "The arm can only remember {most_orders} orders."
+  }
+}
+
+const compliments: List<Text> = [
+  "That's going in my wallet!",
+  "Oh, I'm gorgeous.",
+  "One for Mother!",
+  "Worth every cent.",
+  "It's me to the life!",
+]
+
+// What a customer says on seeing their strip.
+pub fn remark(strip: Strip) -> Str {
+  fault = strip.look().worst() else return compliments[(strip.number - 1) % compliments.size]
+  match fault {
+    :pale => "Am I a ghost?"
+    :muddy => "Was this taken in gravy?"
+    :streaked => "Was it raining in there?"
+    :warped => "My head isn't that shape."
+    :fogged => "I don't recall being purple."
+    :bleached => "I look a hundred years old."
+    :smudged => "It's all over my thumb!"
+    :scorched => "Do I smell toast?"
   }
 }

@@ -4,6 +4,18 @@ import ./palette { backdrop_of, ink, skin_of }
 import ./wardrobe { BackHair, Beard, Clothes, Extras, FrontHair, Headwear }
 import /site/src/rules/people { Face, Person }
 
+// A portrait as a picture on its own.
+pub view Snapshot(person: Person, face: Face) {
+  <svg
+    class="print"
+    viewBox="0 0 100 100"
+    role="img"
+    aria-label="{person.name} with {face.expression.title}"
+  >
+    <Portrait person={person} face={face}/>
+  </svg>
+}
+
 pub view Portrait(person: Person, face: Face) {
   lean = "rotate({face.tilt} 50 74)"
 

@@ -6,9 +6,12 @@ const span_end = 80
 
 pub view Gauge(soak: Soak, has_needle: Bool = true) {
   start = min(percent_along(soak, soak.needed()), span_end)
+
   <span class="gauge">
     <span class="safe" style.left="{start}%" style.width="{span_end - start}%"></span>
-    if has_needle { <span class="needle" style.left="{percent_along(soak, soak.ticks)}%"></span> }
+    if has_needle {
+      <span class="needle" style.left="{percent_along(soak, soak.ticks)}%"></span>
+    }
   </span>
 }
 

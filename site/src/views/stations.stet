@@ -49,7 +49,13 @@ view StationButton(station: Station) {
       if game.shift.arm.is_repeat(station) {
         <span class="job">"Working…"</span>
       } else {
-        <span class="job" class.possible={@job is not none} class.advised={game.advice.station() == station}>{@job else ""}</span>
+        <span
+          class="job"
+          class.possible={@job is not none}
+          class.advised={game.advice.station() == station}
+        >
+          {@job else ""}
+        </span>
       }
     </span>
   </button>

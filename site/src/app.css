@@ -1,0 +1,26 @@
+/* The width follows the window's height, so that the whole booth is in view while it's played. */
+main {
+  max-width: clamp(62rem, (100dvh - 17rem) * 2.05 + 20rem, 92rem);
+  margin: 0 auto;
+  padding: 0 1rem 2rem;
+  background: none;
+  color: inherit;
+}
+
+.booth {
+  display: grid;
+  grid-template-columns: minmax(15.5rem, 23%) minmax(0, 1fr);
+  gap: 8px;
+  overflow: hidden;
+  border: 3px solid #7a5426;
+  border-radius: 18px;
+  background: #7a5426;
+  box-shadow: 0 1rem 3rem #000a;
+}
+
+section { background: var(--panel) }
+
+@media (width < 60rem) {
+  main { padding-inline: 0.3rem }
+  .booth { grid-template-columns: minmax(0, 1fr); gap: 3px; border-radius: 12px }
+}
