@@ -1,3 +1,4 @@
+import ./views/album { Album }
 import ./views/coach { Coach }
 import ./views/front { Front }
 import ./views/stations { Stations }
@@ -8,5 +9,6 @@ view Page() {
       <Front/>
       <section aria-label="Behind the wall"><Stations/><Coach/></section>
     </div>
+    <Album/>
   </main>
 }

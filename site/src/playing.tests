@@ -14,3 +14,16 @@ pub fn send(tab: BrowserTab, station: Str, time: Duration) {
   tab.click(station)
   wait(time)
 }
+
+// Takes the oldest strip from the camera to the slot, draining it fully after each bath, so that
+// it soaks for exactly these times. That takes 17 seconds more than they add up to.
+pub fn develop(tab: BrowserTab, soaks: [Duration] = [7s, 5s, 9s, 8s]) {
+  send(tab, "Camera", 3s)
+  for i, bath in ["Developer", "Rinse", "Fixer", "Dryer"] {
+    // The dip comes 0.8 seconds after its click, and the lift 0.4 seconds after its own.
+    send(tab, bath, soaks[i] + 400ms)
+    send(tab, bath, 2600ms)
+  }
+
+  send(tab, "Slot", 2s)
+}

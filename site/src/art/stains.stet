@@ -5,9 +5,9 @@ import ./palette { paper }
 import ./print { print_height, print_width }
 import /site/src/rules/look { Flaw, worst_severity }
 
-// How strongly a flaw is drawn, from 0 to 1. Even the slightest has to be seen.
+// How strongly a flaw is drawn, from 0 to 1. Even the slightest gets a quarter, to be seen.
 pub fn intensity(severity: Int) -> F64 {
-  if severity == 0 { 0.0 } else { 0.25 + 0.75 * F64(severity) / F64(worst_severity) }
+  if severity == 0 { 0.0 } else { F64(worst_severity + 3 * severity) / F64(4 * worst_severity) }
 }
 
 // `seed` places the streaks and the thumbprint, and `id` is the print's.

@@ -1,0 +1,53 @@
+.album {
+  margin-top: 1.2rem;
+  padding: 1.2rem 1.2rem 1.6rem;
+  border-left: 1rem solid #6d2420;
+  border-radius: 6px 16px 16px 6px;
+  background: linear-gradient(to right, #0003, transparent 1.5rem), #d9c5a0;
+  color: #33201a;
+  text-align: center;
+}
+
+h2 { margin: 0; font: italic 700 1.4rem var(--font-heading) }
+p { margin: 0.3rem 0 0 }
+
+ol {
+  display: flex;
+  flex-wrap: wrap;
+  gap: 1.8rem 0.9rem;
+  align-items: start;
+  justify-content: center;
+  margin: 1.6rem 0 0;
+  padding: 0;
+  list-style: none;
+}
+
+li { width: clamp(5.4rem, 7.8vw, 7rem); margin: 0 }
+
+.mount {
+  display: grid;
+  place-items: center;
+  aspect-ratio: 112 / 450;
+  border: 2px dashed #a58d66;
+  border-radius: 4px;
+  color: #7d6644;
+  font: italic 1.5rem var(--font-heading);
+}
+
+.taped { position: relative; display: block; rotate: -1.2deg; box-shadow: 0 3px 8px #0006 }
+li:nth-child(even) .taped { rotate: 1deg }
+li:nth-child(3n) .taped { rotate: 0.2deg }
+
+.taped::after {
+  content: "";
+  position: absolute;
+  inset: -0.7rem 24% auto;
+  height: 1.1rem;
+  background: #fff5c9b0;
+  rotate: 4deg;
+  box-shadow: 0 1px 2px #0003;
+}
+
+.caption { display: block; margin-top: 0.7rem; font-size: 0.85rem; text-align: center }
+.grade-perfect { color: #14562d }
+.grade-spoiled { color: #8d1a12 }
