@@ -14,6 +14,8 @@ main {
   overflow: hidden;
   border: 3px solid #7a5426;
   border-radius: 18px;
+  outline: none;
+  scroll-margin-top: 4rem;
   background: #7a5426;
   box-shadow: 0 1rem 3rem #000a;
 }

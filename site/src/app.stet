@@ -1,14 +1,28 @@
+import ./game
 import ./views/album { Album }
 import ./views/coach { Coach }
 import ./views/front { Front }
 import ./views/stations { Stations }
+import ./views/summary { Summary }
+import ./views/top_bar { TopBar }
+import ./views/welcome { Welcome }
 
 view Page() {
   <main class="dark">
-    <div class="booth">
-      <Front/>
-      <section aria-label="Behind the wall"><Stations/><Coach/></section>
-    </div>
-    <Album/>
+    if game.screen == :welcome {
+      <Welcome/>
+    } else {
+      <TopBar/>
+      if game.screen == :booth { <Cabinet/> } else { <Summary/> }
+      <Album/>
+    }
   </main>
+}
+
+// Taking the focus also scrolls the booth into view.
+view Cabinet() {
+  <div class="booth" tabindex="-1" autofocus>
+    <Front/>
+    <section aria-label="Behind the wall"><Stations/><Coach/></section>
+  </div>
 }

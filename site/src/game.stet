@@ -1,14 +1,21 @@
 // The shift that's being played, and the clock that drives it.
+import router
+
 import ./rules/advice { advise }
 import ./rules/booth { Refusal }
 import ./rules/baths { Bath, ticks_per_second }
-import ./rules/shift { Shift }
+import ./rules/pay
+import ./rules/shift { Rota, Shift }
 import ./rules/strip { Station }
 
+pub type Screen = welcome | booth | summary
+
+pub var screen = Screen.welcome
 pub var shift = Shift(:tuesday, 1)
 
 pub live plan = @shift.arm.plan(@shift.booth)
 pub live album = @shift.album()
+pub live takings = pay.takings(@album)
 pub live advice = advise(@shift)
 
 // This is why the last order was refused, for as long as that's shown.
@@ -21,7 +28,7 @@ pub var tick_fraction = 0.0
 const longest_frame_ms = 250.0
 
 task keep_time {
-  run while not @shift.is_over()
+  run while @screen == :booth
 
   var last_frame = await Window.next_frame()
   loop {
@@ -34,6 +41,26 @@ task keep_time {
     }
   }
 }
+
+// The last customer gets a moment to react before the summary appears.
+task end_shift {
+  run while @screen == :booth and @shift.is_over()
+
+  await sleep(2s)
+  finish()
+}
+
+pub fn start(rota: Rota) {
+  // An address such as "?crowd=7" brings the same customers every time.
+  seed = router.query("crowd")?.to_int() else Random.below(1_000_000)
+  @shift = Shift(rota, seed)
+  @refusal = none
+  @screen = :booth
+}
+
+pub fn finish() { @screen = :summary }
+
+pub fn leave() { @screen = :welcome }
 
 pub fn order(station: Station) {
   @refusal = none

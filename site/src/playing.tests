@@ -1,10 +1,11 @@
 // Steps that the page tests share.
 import test_tabs { BrowserTab, open_tab, wait }
 
-// Opens the page, and waits until the first strip has just left the camera.
+// Starts a quiet shift, and waits until the first strip has just left the camera.
 pub fn first_strip_waiting() -> BrowserTab {
-  tab = open_tab("/")
+  tab = open_tab("/?crowd=1")
   tab.set_frame_rate(10)
+  tab.click("Start Quiet Tuesday")
   wait(5150ms)
   tab
 }

@@ -1,0 +1,37 @@
+import test_tabs { css, open_tab, wait }
+
+import ./playing { develop, first_strip_waiting }
+
+with test_tabs
+
+test "the first screen shows four outcomes and three shifts, and the clock waits for a start" {
+  tab = open_tab("/")
+  expect tab.texts(css("figcaption")) == ["Pale", "Muddy", "Streaked", "Perfect"]
+  expect tab.texts(css(".ticket small")) == [
+    "4 customers, one every 30 seconds",
+    "7 customers, one every 22 seconds",
+    "10 customers, one every 16 seconds",
+  ]
+  wait(1m)
+  tab.click("Start New Year's Eve")
+  expect tab.texts(css(".count")) == ["0 waiting", "0 done"] and tab.count(css(".mount")) == 10
+}
+
+test "a whole shift ends in a summary, and the next one starts afresh" {
+  set_time_limit(120s)
+  tab = first_strip_waiting()
+  for rinse in [4s, 3s, 4s, 1s] { develop(tab, soaks: [7s, rinse, 8s, 7s]) }
+  wait(2s)
+
+  // The first three waited 41.8, 53.8 and 66.8 seconds, so they paid 100, 97 / 2 and 84 cents.
+  expect tab.texts(css(".caption"))
+    == ["Perfect $1.00", "Streaked $0.48", "Perfect $0.84", "Streaked $0.00"]
+  expect tab.texts(css(".summary h2")) == ["You took $2.32 of a possible $4.00"]
+  expect tab.texts(css(".takings b")) == ["$2.32"]
+  expect tab.texts(css(".tally")) == ["2 perfect · 1 passable · 1 spoiled"]
+  expect tab.texts(css(".rating")) == ["★☆☆"]
+
+  tab.click("Work it again")
+  expect tab.texts(css(".takings b")) == ["$0.00"] and tab.count(css(".mount")) == 4
+  expect tab.texts(css("#station-developer .strength")) == ["100% strength"]
+}
