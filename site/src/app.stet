@@ -1,4 +1,8 @@
+import widgets/tooltips
+
 import ./game
+import ./keys
+import ./views/pause { Pause }
 import ./views/album { Album }
 import ./views/coach { Coach }
 import ./views/front { Front }
@@ -8,7 +12,7 @@ import ./views/top_bar { TopBar }
 import ./views/welcome { Welcome }
 
 view Page() {
-  <main class="dark">
+  <main class="dark" on.keydown={keys.press(event)}>
     if game.screen == :welcome {
       <Welcome/>
     } else {
@@ -16,6 +20,8 @@ view Page() {
       if game.screen == :booth { <Cabinet/> } else { <Summary/> }
       <Album/>
     }
+    if game.is_paused { <Pause/> }
+    <tooltips.Tooltips/>
   </main>
 }
 

@@ -11,8 +11,10 @@ import ./rules/strip { Station }
 pub type Screen = welcome | booth | summary
 
 pub var screen = Screen.welcome
+pub var is_paused = false
 pub var shift = Shift(:tuesday, 1)
 
+live is_running = @screen == :booth and not @is_paused
 pub live plan = @shift.arm.plan(@shift.booth)
 pub live album = @shift.album()
 pub live takings = pay.takings(@album)
@@ -24,11 +26,11 @@ pub var refusal: Refusal? = none
 // How much of the next tick has gone by, from 0 to 1.
 pub var tick_fraction = 0.0
 
-// A hidden tab gets no frames, and nobody should come back to find their strips ruined.
+// If the browser stalls, the shift slows down, so that no strip is ruined between two frames.
 const longest_frame_ms = 250.0
 
 task keep_time {
-  run while @screen == :booth
+  run while @is_running
 
   var last_frame = await Window.next_frame()
   loop {
@@ -40,6 +42,13 @@ task keep_time {
       @shift.tick()
     }
   }
+}
+
+task pause_when_away {
+  run while @is_running
+
+  await Window.wait_for(["blur", "visibilitychange"])
+  @is_paused = true
 }
 
 // The last customer gets a moment to react before the summary appears.
@@ -58,7 +67,12 @@ pub fn start(rota: Rota) {
   @screen = :booth
 }
 
-pub fn finish() { @screen = :summary }
+pub fn set_paused(is_on: Bool) { @is_paused = is_on }
+
+pub fn finish() {
+  @is_paused = false
+  @screen = :summary
+}
 
 pub fn leave() { @screen = :welcome }
 
