@@ -21,6 +21,7 @@ html {
 }
 
 body { background: none; color: inherit }
+dialog { background: var(--panel); color: var(--cream) }
 
 .print {
   display: block;

@@ -4,6 +4,7 @@ import ./game
 import ./keys
 import ./views/pause { Pause }
 import ./views/album { Album }
+import ./views/close_up { CloseUp }
 import ./views/coach { Coach }
 import ./views/front { Front }
 import ./views/stations { Stations }
@@ -21,6 +22,7 @@ view Page() {
       <Album/>
     }
     if game.is_paused { <Pause/> }
+    if game.inspected is some(index) { <CloseUp index={index}/> }
     <tooltips.Tooltips/>
   </main>
 }

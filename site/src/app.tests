@@ -23,7 +23,7 @@ test "a whole shift ends in a summary, and the next one starts afresh" {
   for rinse in [4s, 3s, 4s, 1s] { develop(tab, soaks: [7s, rinse, 8s, 7s]) }
   wait(2s)
 
-  // The first three waited 41.8, 53.8 and 66.8 seconds, so they paid 100, 97 / 2 and 84 cents.
+  // The first three waited 41.9, 53.9 and 66.9 seconds, so they paid 100, 97 / 2 and 84 cents.
   expect tab.texts(css(".caption"))
     == ["Perfect $1.00", "Streaked $0.48", "Perfect $0.84", "Streaked $0.00"]
   expect tab.texts(css(".summary h2")) == ["You took $2.32 of a possible $4.00"]

@@ -14,7 +14,10 @@ pub var screen = Screen.welcome
 pub var is_paused = false
 pub var shift = Shift(:tuesday, 1)
 
-live is_running = @screen == :booth and not @is_paused
+// This is the position in the album of the strip that's being looked at closely.
+pub var inspected: Size? = none
+
+live is_running = @screen == :booth and not @is_paused and @inspected is none
 pub live plan = @shift.arm.plan(@shift.booth)
 pub live album = @shift.album()
 pub live takings = pay.takings(@album)
@@ -53,7 +56,7 @@ task pause_when_away {
 
 // The last customer gets a moment to react before the summary appears.
 task end_shift {
-  run while @screen == :booth and @shift.is_over()
+  run while @is_running and @shift.is_over()
 
   await sleep(2s)
   finish()
@@ -68,6 +71,8 @@ pub fn start(rota: Rota) {
 }
 
 pub fn set_paused(is_on: Bool) { @is_paused = is_on }
+
+pub fn inspect(index: Size?) { @inspected = index }
 
 pub fn finish() {
   @is_paused = false

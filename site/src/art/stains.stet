@@ -76,7 +76,7 @@ view Scorch(id: Int) {
   <radialGradient id="scorch-{id}" cy="0.42" r="0.68">
     <stop offset="0.2" stop-color="#e8a23c" stop-opacity="0.25"/>
     <stop offset="0.65" stop-color="#9a4510" stop-opacity="0.85"/>
-    <stop offset="0.9" stop-color="#1c0a02"/>
+    <stop offset="0.9" stop-color="#471500"/>
   </radialGradient>
   <rect width={print_width} height={print_height} rx="2" fill="url(#scorch-{id})"/>
 }

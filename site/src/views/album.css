@@ -12,17 +12,20 @@ h2 { margin: 0; font: italic 700 1.4rem var(--font-heading) }
 p { margin: 0.3rem 0 0 }
 
 ol {
-  display: flex;
-  flex-wrap: wrap;
+  display: grid;
+  grid-template-columns: repeat(auto-fit, minmax(5.4rem, 1fr));
   gap: 1.8rem 0.9rem;
   align-items: start;
-  justify-content: center;
-  margin: 1.6rem 0 0;
+  margin: 1.6rem auto 0;
   padding: 0;
   list-style: none;
 }
 
-li { width: clamp(5.4rem, 7.8vw, 7rem); margin: 0 }
+li { margin: 0 }
+
+button { display: block; width: 100%; padding: 0; background: none; cursor: zoom-in; transition: translate 0.15s }
+button:hover { translate: 0 -4px }
+button:focus-visible { outline: 3px solid #6d2420; outline-offset: 5px }
 
 .mount {
   display: grid;

@@ -10,7 +10,15 @@ pub view TopBar() {
     <p class="wide-only">{game.shift.rota.title}</p>
     <p class="takings"><span class="wide-only">"Takings "</span><b>{dollars(game.takings)}</b></p>
     if game.screen == :booth {
-      <button class="ghost icon" aria-label="Pause" data-tip="Pause" data-tip-keys="P" on.click={game.set_paused(true)}><Icon name={icons.pause}/></button>
+      <button
+        class="ghost icon"
+        aria-label="Pause"
+        data-tip="Pause"
+        data-tip-keys="P"
+        on.click={game.set_paused(true)}
+      >
+        <Icon name={icons.pause}/>
+      </button>
     }
   </header>
 }

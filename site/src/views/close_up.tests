@@ -1,0 +1,44 @@
+import test_tabs { css, wait }
+
+import /site/src/playing { develop, first_strip_waiting }
+
+with test_tabs
+
+test "a close-up accounts for each bath, turns to the next strip and saves that one" {
+  set_time_limit(120s)
+  tab = first_strip_waiting()
+  develop(tab, soaks: [6s, 4s, 8s, 7s])
+  develop(tab, soaks: [6s, 9s, 8s, 7s])
+  tab.click("Look at Pearl's strip")
+  expect tab.texts(css("dialog h2")) == ["Pearl: Perfect"] and tab.is_disabled("Previous strip")
+  tab.click("Next strip")
+  expect tab.texts(css("dialog h2")) == ["Nell: Warped"] and tab.is_disabled("Next strip")
+  expect tab.texts(css(".receipt")) == ["Waited 57.9 s, and paid $0.46 for a passable strip."]
+  expect tab.texts(css(".figures")) == [
+    "Developer 6.0 s at 98% 6.2–10.0 s",
+    "Rinse 9.0 s at 100% 4.0–8.0 s",
+    "Fixer 8.0 s at 100% 8.0–15.0 s",
+    "Dryer 7.0 s at 100% 7.0–14.0 s",
+  ]
+  expect tab.texts(css(".cause")) == [
+    "Too little developer, so the picture barely came up.",
+    "Too long in the rinse, so the picture swelled and slid.",
+  ]
+
+  tab.click("Save")
+  expect tab.downloads().map(file => file.name) == ["Nell.svg"]
+  svg = tab.downloads()[0].text()
+  expect svg.contains(`xmlns="http://www.w3.org/2000/svg"`) and svg.contains(`data-fault="warped"`)
+}
+
+test "the shift waits while a strip is being looked at" {
+  set_time_limit(120s)
+  tab = first_strip_waiting()
+  develop(tab, soaks: [1s, 1s, 1s, 1s])
+  tab.click("Look at Pearl's strip")
+  wait(1m)
+  tab.press("escape")
+  expect tab.texts(css(".countdown")) == ["Nell's strip drops in 9 s"]
+  wait(2s)
+  expect tab.texts(css(".countdown")) == ["Nell's strip drops in 7 s"]
+}
