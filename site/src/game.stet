@@ -1,6 +1,7 @@
 // The shift that's being played, and the clock that drives it.
 import router
 
+import ./records
 import ./rules/advice { advise }
 import ./rules/booth { Refusal }
 import ./rules/baths { Bath, ticks_per_second }
@@ -75,6 +76,7 @@ pub fn set_paused(is_on: Bool) { @is_paused = is_on }
 pub fn inspect(index: Size?) { @inspected = index }
 
 pub fn finish() {
+  records.record(@shift.rota, @takings)
   @is_paused = false
   @screen = :summary
 }

@@ -15,4 +15,4 @@
 
 h2 { margin: 0; font: 700 1.4rem var(--font-heading) }
 .rating { margin: 0; color: var(--brass); font-size: 3rem; line-height: 1 }
-.tally { margin: 0.3rem 0 0; color: var(--dim) }
+.tally, .best { margin: 0.3rem 0 0; color: var(--dim) }

@@ -1,5 +1,6 @@
 // The end of a shift, which is shown above its album.
 import /site/src/game
+import /site/src/records
 import /site/src/rules/look { Grade }
 import /site/src/rules/pay { best_pay, dollars, star_percents, stars }
 import /site/src/rules/shift { Rota }
@@ -12,6 +13,7 @@ pub view Summary() {
     <div>
       <h2>"You took {dollars(game.takings)} of a possible {dollars(rota.customers * best_pay)}"</h2>
       <p class="tally">{Grade.all.map(tally).join(" · ")}</p>
+      if records.best(rota) is some(cents) { <p class="best">"Your best on this shift is {dollars(cents)}."</p> }
     </div>
     <div class="row">
       <button on.click={game.start(rota)}>"Work it again"</button>

@@ -1,6 +1,9 @@
 // The first screen, which explains the job and offers the shifts.
 import /site/src/art/print { PrintPicture, print_id }
 import /site/src/game
+import /site/src/records
+import /site/src/rules/pay { dollars }
+import ./summary { Stars }
 import /site/src/rules/baths { Soak, ticks_per_second }
 import /site/src/rules/look { Look }
 import /site/src/rules/people { crowd }
@@ -41,7 +44,10 @@ view Ticket(rota: Rota) {
   >
     <b>{rota.title}</b>
     <small>"{rota.customers} customers, one every {rota.gap / ticks_per_second} seconds"</small>
-    <span class="stub">"Start →"</span>
+    <span class="stub">
+      "Start →"
+      if records.best(rota) is some(cents) { <small>" {dollars(cents)} "<Stars cents={cents} rota={rota}/></small> }
+    </span>
   </button>
 }
 

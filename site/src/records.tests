@@ -1,0 +1,29 @@
+import test_tabs { css, open_blank_tab }
+
+import ./playing { develop, first_strip_waiting }
+
+with test_tabs
+
+test "a shift's best takings outlast a reload, and a worse shift in another tab" {
+  set_time_limit(120s)
+  worse = first_strip_waiting()
+  develop(worse, soaks: [5s, 4s, 8s, 7s])
+  worse.click("Pause")
+  better = first_strip_waiting()
+  develop(better)
+  better.click("Pause")
+  for tab in [better, worse] { tab.click("End the shift now") }
+  expect worse.texts(css(".summary h2")) == ["You took $0.50 of a possible $4.00"]
+  expect worse.texts(css(".best")) == ["Your best on this shift is $1.00."]
+  worse.reload()
+  expect worse.texts(css(".stub")) == ["Start → $1.00 ☆☆☆", "Start →", "Start →"]
+}
+
+test "saved takings earn their stars, and ones that can't be read are ignored" {
+  (saved, stub) =
+    each((`{"fair":420}`, "Start → $4.20 ★★☆"), (`{"fair":-1}`, "Start →"), ("?", "Start →"))
+  tab = open_blank_tab()
+  tab.store(:local, "best_cents", saved)
+  tab.visit("/")
+  expect tab.texts(css(".stub")) == ["Start →", stub, "Start →"]
+}
