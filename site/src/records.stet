@@ -1,13 +1,18 @@
 // The best takings on each kind of shift, which are kept in this browser.
+import json { Json }
 import storage
 
 import ./rules/shift { Rota }
 
-live best_cents = storage.slot("best_cents", Map<Text, Size>())
+// The keys are the names of the rotas.
+data Records { best_cents: Map<Text, Size> = Map() }
+Records is Json
 
-pub fn best(rota: Rota) -> Int? { @best_cents.value.get(rota.name) }
+live records = storage.slot("records", Records {})
+
+pub fn best(rota: Rota) -> Int? { @records.value.best_cents.get(rota.name) }
 
 pub fn record(rota: Rota, cents: Size) {
   if cents == 0 { return }
-  @best_cents.change(it => it[rota.name] = max(it.get(rota.name) else 0, cents))
+  @records.change(it => it.best_cents[rota.name] = max(it.best_cents.get(rota.name) else 0, cents))
 }

@@ -23,7 +23,7 @@ test "saved takings earn their stars, and ones that can't be read are ignored" {
   (saved, stub) =
     each((`{"fair":420}`, "Start → $4.20 ★★☆"), (`{"fair":-1}`, "Start →"), ("?", "Start →"))
   tab = open_blank_tab()
-  tab.store(:local, "best_cents", saved)
+  tab.store(:local, "records", `{"best_cents":` + saved + "}")
   tab.visit("/")
   expect tab.texts(css(".stub")) == ["Start →", stub, "Start →"]
 }

@@ -13,7 +13,9 @@ pub view Summary() {
     <div>
       <h2>"You took {dollars(game.takings)} of a possible {dollars(rota.customers * best_pay)}"</h2>
       <p class="tally">{Grade.all.map(tally).join(" · ")}</p>
-      if records.best(rota) is some(cents) { <p class="best">"Your best on this shift is {dollars(cents)}."</p> }
+      if records.best(rota) is some(cents) {
+        <p class="best">"Your best on this shift is {dollars(cents)}."</p>
+      }
     </div>
     <div class="row">
       <button on.click={game.start(rota)}>"Work it again"</button>

@@ -46,7 +46,9 @@ view Ticket(rota: Rota) {
     <small>"{rota.customers} customers, one every {rota.gap / ticks_per_second} seconds"</small>
     <span class="stub">
       "Start →"
-      if records.best(rota) is some(cents) { <small>" {dollars(cents)} "<Stars cents={cents} rota={rota}/></small> }
+      if records.best(rota) is some(cents) {
+        <small>" {dollars(cents)} "<Stars cents={cents} rota={rota}/></small>
+      }
     </span>
   </button>
 }
