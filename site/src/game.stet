@@ -2,6 +2,8 @@
 import router
 
 import ./records
+import ./sound
+import ./rules/cues { cues }
 import ./rules/advice { advise }
 import ./rules/booth { Refusal }
 import ./rules/baths { Bath, ticks_per_second }
@@ -43,9 +45,15 @@ task keep_time {
     last_frame = now
     while @tick_fraction >= 1.0 {
       @tick_fraction -= 1.0
-      @shift.tick()
+      tick()
     }
   }
+}
+
+fn tick() {
+  before = @shift
+  @shift.tick()
+  for cue in cues(before, @shift) { sound.play(cue) }
 }
 
 task pause_when_away {
@@ -69,6 +77,7 @@ pub fn start(rota: Rota) {
   @shift = Shift(rota, seed)
   @refusal = none
   @screen = :booth
+  sound.switch_on()
 }
 
 pub fn set_paused(is_on: Bool) { @is_paused = is_on }

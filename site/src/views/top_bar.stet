@@ -2,6 +2,7 @@
 import icons { Icon }
 
 import /site/src/game
+import /site/src/sound
 import /site/src/rules/pay { dollars }
 
 pub view TopBar() {
@@ -9,6 +10,9 @@ pub view TopBar() {
     <h1>"Inside the Photo Booth"</h1>
     <p class="wide-only">{game.shift.rota.title}</p>
     <p class="takings"><span class="wide-only">"Takings "</span><b>{dollars(game.takings)}</b></p>
+    <button class="ghost icon" aria-label="Mute" aria-pressed={sound.is_muted} data-tip="Sound on or off" on.click={sound.toggle()}>
+      <Icon name={if sound.is_muted { icons.volume_x } else { icons.volume_2 }}/>
+    </button>
     if game.screen == :booth {
       <button
         class="ghost icon"
