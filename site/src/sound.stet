@@ -7,7 +7,10 @@ import ./rules/cues { Cue }
 live muting = storage.slot("is_muted", false)
 pub live is_muted = @muting.value
 
-pub fn toggle() { @muting.set(not @is_muted) }
+pub fn toggle() {
+  @muting.set(not @is_muted)
+  switch_on()
+}
 
 // A note slides from `hertz` to that times `bend`. Its times are in seconds.
 data Note { hertz: F64, bend: F64 = 1.0, delay: F64 = 0.0, length: F64 = 0.1, volume: F64 = 0.12 }
@@ -39,6 +42,7 @@ var audio: AudioContext? = none
 
 // Some browsers allow sound only if this is called during a click or a key press.
 pub fn switch_on() {
+  if @is_muted { return }
   if @audio is none and window.supports("AudioContext") { @audio = AudioContext() }
 }
 

@@ -1,12 +1,15 @@
-import test_tabs
+import test_tabs { css }
 
-import ./playing { first_strip_waiting }
+import ./playing { develop, first_strip_waiting }
 
-test "muting is remembered" with test_tabs {
+test "a strip can be developed with the sound on, and that choice is remembered" with test_tabs {
+  set_time_limit(120s)
   tab = first_strip_waiting()
-  expect tab.attribute("Mute", "aria-pressed") == "false"
+  expect tab.attribute("Mute", "aria-pressed") == "true"
   tab.click("Mute")
+  develop(tab, soaks: [1s, 1s, 1s, 1s])
+  expect tab.texts(css(".count")) == ["0 waiting", "1 done"]
   tab.reload()
   tab.click("Start Quiet Tuesday")
-  expect tab.attribute("Mute", "aria-pressed") == "true"
+  expect tab.attribute("Mute", "aria-pressed") == "false"
 }

@@ -10,7 +10,13 @@ pub view TopBar() {
     <h1>"Inside the Photo Booth"</h1>
     <p class="wide-only">{game.shift.rota.title}</p>
     <p class="takings"><span class="wide-only">"Takings "</span><b>{dollars(game.takings)}</b></p>
-    <button class="ghost icon" aria-label="Mute" aria-pressed={sound.is_muted} data-tip="Sound on or off" on.click={sound.toggle()}>
+    <button
+      class="ghost icon"
+      aria-label="Mute"
+      aria-pressed={sound.is_muted}
+      data-tip="Sound on or off"
+      on.click={sound.toggle()}
+    >
       <Icon name={if sound.is_muted { icons.volume_x } else { icons.volume_2 }}/>
     </button>
     if game.screen == :booth {
