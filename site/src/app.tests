@@ -35,3 +35,11 @@ test "a whole shift ends in a summary, and the next one starts afresh" {
   expect tab.texts(css(".takings b")) == ["$0.00"] and tab.count(css(".mount")) == 4
   expect tab.texts(css("#station-developer .strength")) == ["100% strength"]
 }
+
+test "the first screen and the busiest shift fit the window" {
+  tab = open_tab("/")
+  tab.resize(each(360, 970), 760)
+  expect not tab.overflows_horizontally(css("html"))
+  tab.click("Start New Year's Eve")
+  for part in ["html", ".booth", ".queue"] { expect not tab.overflows_horizontally(css(part)) }
+}

@@ -64,11 +64,11 @@ p { margin: 0 }
   color: #9cc7c1;
 }
 
-.queue { display: flex; align-items: center; height: 1.9rem; padding-left: 0.7rem; white-space: nowrap }
+.queue { display: flex; align-items: center; height: 1.9rem; padding-left: 0.95rem; white-space: nowrap }
 .head { flex: none; overflow: hidden; width: 3rem; border-radius: 50% }
-.queue .head { width: 1.9rem; margin-left: -0.7rem; border: 2px solid #174649 }
+.queue .head { width: 1.9rem; margin-left: -0.95rem; border: 2px solid #174649 }
 .length { margin-left: 0.4rem; color: #b5d8d2 }
-.length:first-child { margin-left: -0.7rem }
+.length:first-child { margin-left: -0.95rem }
 
 .latest {
   display: grid;
@@ -110,7 +110,6 @@ small { display: block; color: #5e463b }
   .front { display: grid; grid-template-columns: 7.2rem 1fr; align-items: center; gap: 0.5rem; padding: 0.5rem; font-size: 0.8rem }
   .marquee { display: none }
   .sitting { gap: 0.3rem }
-  .queue .head { width: 1.65rem }
   .latest { grid-column: 1 / -1; min-height: 2.9rem }
   .reaction .head { width: 2.2rem }
 }

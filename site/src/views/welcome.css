@@ -44,7 +44,7 @@ li b, li::marker { color: var(--cream); font-weight: 700 }
 /* The samples are pegged to a line. */
 .samples {
   display: grid;
-  grid-template-columns: repeat(4, 1fr);
+  grid-template-columns: repeat(4, minmax(0, 1fr));
   gap: 4%;
   padding: 6px 3% 0;
   border-top: 2px solid #8b7773;
