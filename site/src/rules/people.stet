@@ -62,11 +62,13 @@ pub fn crowd(seed: Int, count: Size) -> List<Sitting> {
 
 fn any_person(edit rng: Rng, name: Str) -> Person {
   hair = pick(edit rng, Hair.all)
+  extra = pick(edit rng, Extra.all)
+  has_whiskers = extra is :moustache | :beard
   can_wear_hat = hair is not :beehive | :curls | :quiff
   Person {
     name,
     hair,
-    extra: pick(edit rng, Extra.all),
+    extra: if has_whiskers and hair is :bob | :beehive | :bunches { :earrings } else { extra },
     hat: if can_wear_hat and rng.chance(0.5) { pick(edit rng, Hat.all) } else { :bare },
     outfit: pick(edit rng, Outfit.all),
     skin: rng.below(shade_count),
