@@ -1,6 +1,6 @@
 import test_tabs { css, open_tab, wait }
 
-import ./playing { develop, first_strip_waiting }
+import ./playing { develop, first_strip_waiting, send }
 
 with test_tabs
 
@@ -42,4 +42,24 @@ test "the first screen and the busiest shift fit the window" {
   expect not tab.overflows_horizontally(css("html"))
   tab.click("Start New Year's Eve")
   for part in ["html", ".booth", ".queue"] { expect not tab.overflows_horizontally(css(part)) }
+}
+
+test "two strips soak side by side, and the second can't join the first" {
+  tab = first_strip_waiting()
+  wait(30s)
+  for station in ["Camera", "Developer", "Developer", "Rinse", "Camera", "Developer"] {
+    send(tab, station, 3s)
+  }
+
+  expect tab.texts(css(".time"))[..2] == ["2.2 s Not yet", "8.2 s Too long!"]
+  expect tab.attribute(css("[data-station=developer] [data-strip]"), "data-strip") == "2"
+  expect tab.attribute(css("[data-station=rinse] [data-strip]"), "data-strip") == "1"
+  for station in ["Developer", "Rinse"] { send(tab, station, 2s) }
+  expect tab.texts(css(".coach p")) == ["The rinse holds one strip, and it's taken."]
+  expect tab.attribute(css(".clip [data-strip]"), "data-strip") == "2"
+}
+
+test "random clicks don't break the page" {
+  set_time_limit(120s)
+  first_strip_waiting().run_random_steps(60)
 }

@@ -25,6 +25,11 @@ test "a close-up accounts for each bath, turns to the next strip and saves that 
     "Too long in the rinse, so the picture swelled and slid.",
   ]
 
+  // A second too long in the rinse is drawn at 32.5% of the full swell of 30.
+  expect tab.attribute(css("#loupe [xChannelSelector]"), "scale") == "9.75"
+  expect tab.attribute(css("#loupe [filter]"), "filter") == "url(#emulsion-11)"
+  expect tab.count(css("#loupe .print:has(#emulsion-11)")) == 1
+
   tab.click("Save")
   expect tab.downloads().map(file => file.name) == ["Nell.svg"]
   svg = tab.downloads()[0].text()
