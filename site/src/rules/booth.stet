@@ -109,6 +109,11 @@ pub fn Booth.work(edit self, station: Station) fails Refusal {
     every j, soak in was.soaks { @strips[i].soaks.get(j) == soak }
   }
 
+  // A soak that has just begun has had no time yet.
+  claim every i, was in old @strips {
+    every j in was.soaks.size..@strips[i].soaks.size { @strips[i].soaks[j].ticks == 0 }
+  }
+
   // A strip that has drained does no harm to the next bath.
   claim if old @drops() == 0 and station.bath is some(bath) {
     @strength(bath) == (old self).strength(bath)

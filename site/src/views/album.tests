@@ -14,7 +14,7 @@ test "strips come out as they were soaked, and their customers say so" {
   expect tab.texts(css(".reaction q")) == ["Am I a ghost?"]
   develop(tab, soaks: [12s, 5s, 9s, 8s])
 
-  // The third customer waited 77.8 seconds, which leaves a tip of 23 cents, and pays half.
+  // The third customer waited 77.9 seconds, which leaves a tip of 23 cents, and pays half.
   expect tab.texts(css(".caption")) == ["Perfect $1.00", "Pale $0.00", "Muddy $0.36"]
   expect tab.count(css(".mount")) == 1 and tab.count(css(".album [data-fault]")) == 2
 
