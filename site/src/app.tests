@@ -7,7 +7,7 @@ with test_tabs
 test "the first screen shows four outcomes and three shifts, and the clock waits for a start" {
   tab = open_tab("/")
   expect tab.texts(css("figcaption")) == ["Pale", "Muddy", "Streaked", "Perfect"]
-  expect tab.texts(css(".ticket small")) == [
+  expect tab.texts(css(".ticket b + small")) == [
     "4 customers, one every 30 seconds",
     "7 customers, one every 22 seconds",
     "10 customers, one every 16 seconds",

@@ -16,14 +16,17 @@ test "a shift's best takings outlast a reload, and a worse shift in another tab"
   expect worse.texts(css(".summary h2")) == ["You took $0.50 of a possible $4.00"]
   expect worse.texts(css(".best")) == ["Your best on this shift is $1.00."]
   worse.reload()
-  expect worse.texts(css(".stub")) == ["Start → $1.00 ☆☆☆", "Start →", "Start →"]
+  expect worse.texts(css(".best")) == ["Best $1.00 ☆☆☆", "No takings yet", "No takings yet"]
 }
 
 test "saved takings earn their stars, and ones that can't be read are ignored" {
-  (saved, stub) =
-    each((`{"fair":420}`, "Start → $4.20 ★★☆"), (`{"fair":-1}`, "Start →"), ("?", "Start →"))
+  (saved, best) = each(
+    (`{"fair":420}`, "Best $4.20 ★★☆"),
+    (`{"fair":-1}`, "No takings yet"),
+    ("?", "No takings yet"),
+  )
   tab = open_blank_tab()
   tab.store(:local, "records", `{"best_cents":` + saved + "}")
   tab.visit("/")
-  expect tab.texts(css(".stub")) == ["Start →", stub, "Start →"]
+  expect tab.texts(css(".best")) == ["No takings yet", best, "No takings yet"]
 }

@@ -26,7 +26,7 @@ li b, li::marker { color: var(--cream); font-weight: 700 }
 
 .ticket {
   display: grid;
-  grid-template: auto 1fr auto / 1fr;
+  grid-template: 1fr repeat(3, auto) / 1fr;
   gap: 0.3rem;
   padding: 0.8rem 0.9rem 0.6rem;
   border-radius: 10px;
@@ -39,7 +39,7 @@ li b, li::marker { color: var(--cream); font-weight: 700 }
 .first { background: var(--brass) }
 .ticket b { font: 700 1rem var(--font-heading) }
 .ticket small { color: #45302a }
-.stub { display: flex; justify-content: space-between; padding-top: 0.4rem; border-top: 2px dotted #0005; font-weight: 700 }
+.stub { padding-top: 0.4rem; border-top: 2px dotted #0005; font-weight: 700 }
 
 /* The samples are pegged to a line. */
 .samples {

@@ -26,7 +26,7 @@ pub view Welcome() {
           <b>"Watch the needles. "</b>
           "Take each strip out while its needle is in the green. A bath holds only one."
         </li>
-        <li><b>"Let it drip. "</b>"Pause after a lift, or the drops will weaken the next bath."</li>
+        <li><b>"Let it drip. "</b>"Pause after a lift, or the drops will weaken the next bath. But don't dawdle, since tips shrink as customers wait."</li>
       </ol>
       <div class="rotas" role="group" aria-label="Start a shift">
         for rota in Rota.all { <Ticket rota={rota}/> }
@@ -44,12 +44,14 @@ view Ticket(rota: Rota) {
   >
     <b>{rota.title}</b>
     <small>"{rota.customers} customers, one every {rota.gap / ticks_per_second} seconds"</small>
-    <span class="stub">
-      "Start →"
+    <small class="best">
       if records.best(rota) is some(cents) {
-        <small>" {dollars(cents)} "<Stars cents={cents} rota={rota}/></small>
+        "Best {dollars(cents)} "<Stars cents={cents} rota={rota}/>
+      } else {
+        "No takings yet"
       }
-    </span>
+    </small>
+    <span class="stub">"Start →"</span>
   </button>
 }
 
