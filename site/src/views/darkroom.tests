@@ -37,3 +37,14 @@ test "five drops hang from a lifted strip, and fall one by one" {
     wait(300ms)
   }
 }
+
+test "each liquid is as murky as its own bath is weak" {
+  tab = first_strip_waiting()
+  for station in ["Camera", "Developer"] { send(tab, station, 2s) }
+  tab.click("Developer")
+  send(tab, "Rinse", 2s)
+
+  // The rinse has lost 15 of the 60 points that it can lose.
+  expect tab.attribute(css(".liquid-rinse ~ .murk"), "opacity") == "0.25"
+  expect tab.attribute(css(".liquid-fixer ~ .murk"), "opacity") == "0"
+}

@@ -58,3 +58,9 @@ test "orders are numbered as they're given, and a double click is one order" {
   wait(1s)
   expect tab.texts(css(".order")) == ["1"]
 }
+
+test "the buttons look past the orders that the arm has yet to carry out" {
+  tab = first_strip_waiting()
+  tab.click("Camera")
+  expect tab.texts(css(".possible")) == ["Dip Pearl"]
+}
