@@ -59,7 +59,7 @@ These hold whatever the player does.
   long.
 - A drained strip doesn't weaken the next bath, and a wet one takes 3 points a drop, down to 40%.
 - The arm moves at most one step in a tick, and is only ever lowered over a station.
-- A flawed strip never pays more than a perfect one, and a longer wait never pays more than a shorter.
+- A flawed strip never pays more than a perfect one, and no strip pays more for a longer wait.
 
 ## What's only tested
 
