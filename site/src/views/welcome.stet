@@ -26,7 +26,10 @@ pub view Welcome() {
           <b>"Watch the needles. "</b>
           "Take each strip out while its needle is in the green. A bath holds only one."
         </li>
-        <li><b>"Let it drip. "</b>"Pause after a lift, or the drops will weaken the next bath. But don't dawdle, since tips shrink as customers wait."</li>
+        <li>
+          <b>"Let it drip. "</b>
+          "Pause after a lift, or the drops will weaken the next bath. But don't dawdle, since tips shrink as customers wait."
+        </li>
       </ol>
       <div class="rotas" role="group" aria-label="Start a shift">
         for rota in Rota.all { <Ticket rota={rota}/> }
