@@ -38,5 +38,5 @@ stop:not([stop-color]) { stop-color: currentColor }
 }
 
 @keyframes turn { to { rotate: 360deg } }
-@keyframes rise { to { stroke-dashoffset: -120 } }
+@keyframes rise { from { opacity: 0 } 20%, 80% { opacity: 1 } to { translate: 0 -60px; opacity: 0 } }
 @keyframes shimmer { to { translate: 0 -16px; opacity: 0 } }

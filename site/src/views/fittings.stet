@@ -81,8 +81,8 @@ pub view TankFront(bath: Bath, strength: Strength) {
   </linearGradient>
   <path d={liquid} fill="url(#liquid-{Int(bath)})" opacity={1.0 - 0.8 * murk}/>
   <path class="murk" d={liquid} opacity={murk}/>
-  <path class="bubbles" d="M-33 172V10M31 160V10"/>
-  <path class="bubbles small-bubbles" d="M-42 165V10M42 175V10"/>
+  <path class="bubbles" d="M-33 172V72M31 160V72"/>
+  <path class="bubbles small-bubbles" d="M-42 165V72M42 175V72"/>
   <path class="glass" d="M-61-6h5V168q0 12 12 12H44q12 0 12-12V-6h5"/>
   <path class="glint" d="M-48 20v70M-48 100v10M46 40h8M49 65h5M46 90h8M49 115h5M46 140h8"/>
 }
