@@ -189,6 +189,10 @@ pub fn Booth.can_renew(self, bath: Bath) -> Bool {
   @strength(bath) < full_strength and not @is_in_use(bath)
 }
 
+pub spec fn differ_only_in_strengths(a: Booth, b: Booth) -> Bool {
+  identical(b, Booth { ..a, strengths: b.strengths })
+}
+
 pub fn Booth.renew(edit self, bath: Bath) {
   require @can_renew(bath)
 

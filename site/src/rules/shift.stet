@@ -1,7 +1,7 @@
 // A shift in the booth: the customers sit one after another, whatever the arm is doing.
 import ./arm { Arm }
 import ./baths { Bath }
-import ./booth { Booth, Refusal }
+import ./booth { Booth, Refusal, differ_only_in_strengths }
 import ./people { Face, Person, Sitting, crowd, faces_per_strip }
 import ./strip { Station, Strip }
 
@@ -31,6 +31,9 @@ pub type Shift {
   claim every i in 0..@booth.strips.size { @booth.strips[i].sitting == @sittings[i] }
 
 pub fn Shift.new(rota: Rota, seed: Int) -> Shift {
+  claim result.refills == 2 and result.booth.strengths == [100; 4]
+  claim result.booth.strips.is_empty()
+
   Shift { rota, sittings: crowd(seed, rota.customers) }
 }
 
@@ -49,7 +52,12 @@ fn Shift.sitting_ticks(self) -> Int {
   if @booth.strips.is_empty() { first_sitting_ticks } else { @rota.gap }
 }
 
-pub fn Shift.order(edit self, station: Station) fails Refusal { @arm.order(station, @booth) }
+pub fn Shift.order(edit self, station: Station) fails Refusal {
+  claim identical(self, Shift { ..old self, arm: @arm })
+  claim @arm.place == old @arm.place and @arm.depth == old @arm.depth
+
+  @arm.order(station, @booth)
+}
 
 // Where the arm will be after the next tick, so that it can be drawn on its way there.
 pub fn Shift.next_arm(self) -> Arm {
@@ -58,12 +66,30 @@ pub fn Shift.next_arm(self) -> Arm {
   arm
 }
 
-pub fn Shift.cancel_orders(edit self) { @arm.cancel() }
+pub fn Shift.cancel_orders(edit self) {
+  claim @arm.orders.is_empty()
+  claim identical(self, Shift { ..old self, arm: @arm })
+  claim @arm.place == old @arm.place and @arm.depth == old @arm.depth
+
+  @arm.cancel()
+}
 
 pub fn Shift.can_renew(self, bath: Bath) -> Bool { @refills > 0 and @booth.can_renew(bath) }
 
 // Brings a bath back to full strength, or does nothing if that can't be done now.
 pub fn Shift.renew(edit self, bath: Bath) {
+  spec is_allowed = old @refills > 0
+    and old @booth.strengths[Int(bath)] < 100
+    and every strip in old @booth.strips { strip.station.bath != bath }
+  claim @refills == old @refills - (if is_allowed { 1 } else { 0 })
+  claim every i, was in old @booth.strengths {
+    @booth.strengths[i] == if is_allowed and i == Int(bath) { 100 } else { was }
+  }
+
+  // It leaves all else alone: the strips, the drops, the arm and the customers.
+  claim identical(self, Shift { ..old self, booth: @booth, refills: @refills })
+  claim differ_only_in_strengths(old @booth, @booth)
+
   if not @can_renew(bath) { return }
   @booth.renew(bath)
   @refills -= 1

@@ -37,6 +37,22 @@ test "there are two refills, and none is spent on a bath that's fresh or in use"
   expect shift.booth.strengths == [98, 100, 100, 97] and shift.refills == 0
 }
 
+test "a refill doesn't dry the strip on the arm, which still weakens its next bath" {
+  var shift = Shift(:tuesday, 1)
+  shift.run(50)
+  for station in [Station.camera, :developer, :developer, :rinse] {
+    shift.order(station)
+    shift.run(30)
+  }
+
+  for station in [Station.rinse, :fixer] { shift.order(station) }
+  shift.run(6)
+  shift.renew(:developer)
+  expect shift.refills == 1 and shift.booth.drops() == 5
+  shift.run(10)
+  expect shift.booth.strengths == [100, 100, 85, 100]
+}
+
 type Act = order(Station) | advance(from: Station) | cancel | renew(Bath) | wait(ticks: u8)
 
 // The stopwatch looks only at which strips are lying in the tanks before each tick.
