@@ -1,5 +1,5 @@
 // A shift in the booth: the customers sit one after another, whatever the arm is doing.
-import ./arm { Arm }
+import ./arm { Arm, full_depth, place_of }
 import ./baths { Bath }
 import ./booth { Booth, Refusal, differ_only_in_strengths }
 import ./people { Face, Person, Sitting, crowd, faces_per_strip }
@@ -38,6 +38,47 @@ pub fn Shift.new(rota: Rota, seed: Int) -> Shift {
 }
 
 pub fn Shift.tick(edit self) {
+  claim @rota == old @rota and @sittings == old @sittings and @refills == old @refills
+  claim old @booth.strips.size <= @booth.strips.size
+
+  // A strip gains one tick in the bath that it's lying in, and its other soaks don't change.
+  claim every i, was in old @booth.strips {
+    every j, soak in was.soaks {
+      is_soaking = was.station.bath == soak.bath and old @booth.held != i
+      @booth.strips[i].soaks[j].ticks == soak.ticks + (if is_soaking { 1 } else { 0 })
+        and @booth.strips[i].soaks[j].strength == soak.strength
+    }
+  }
+
+  // A soak that has just begun has had no time yet, and a new strip has had no soak.
+  claim every i, was in old @booth.strips {
+    every j in was.soaks.size..@booth.strips[i].soaks.size { @booth.strips[i].soaks[j].ticks == 0 }
+  }
+
+  claim every i in old @booth.strips.size..@booth.strips.size {
+    @booth.strips[i].station == :camera and @booth.strips[i].age == 0
+  }
+
+  // A customer waits one tick more, until their strip is delivered. After that it never changes.
+  claim every i, was in old @booth.strips {
+    if was.station == :slot { @booth.strips[i] == was } else { @booth.strips[i].age == was.age + 1 }
+  }
+
+  // The arm takes one step at most.
+  claim (@arm.place - old @arm.place).abs() + (@arm.depth - old @arm.depth).abs() <= 1
+
+  // A strip moves only when the arm lowers it into the very next station, as it was told to.
+  claim every i, was in old @booth.strips {
+    station = @booth.strips[i].station
+    if station != was.station {
+      Int(station) == Int(was.station) + 1
+        and old @booth.held == i
+        and old @arm.orders.first() == station
+        and @arm.place == place_of(station)
+        and @arm.depth == full_depth
+    }
+  }
+
   @booth.tick()
   @arm.tick(edit @booth)
 
