@@ -18,6 +18,7 @@ pub type Arm {
 }
   claim 0 <= @place <= place_of(:slot) and 0 <= @depth <= full_depth
   claim if @depth == full_depth { @is_rising }
+  claim if @is_rising { @depth > 0 }
   // It's only ever lowered over a station, so it never drags a strip through a tank's wall.
   claim @depth == 0 or @place % steps_between_stations == 0
   claim @orders.size <= most_orders
@@ -56,6 +57,9 @@ pub fn Arm.cancel(edit self) { @orders.clear() }
 pub fn Arm.tick(edit self, edit booth: Booth) {
   claim (@place - old @place).abs() + (@depth - old @depth).abs() <= 1
   claim booth.strips.size == old booth.strips.size and keeps_faces(old booth.strips, booth.strips)
+
+  // It stands still only at rest, so it never stalls with an order to carry out.
+  claim (old self).is_resting() == (@place == old @place and @depth == old @depth)
 
   // Nothing is lifted, moved or drained unless the clip is right down or the arm is resting.
   claim @depth == full_depth or (old self).is_resting() or identical(booth, old booth)

@@ -24,7 +24,8 @@ pub type Booth {
   // This is the position in `strips` of the one that's on the arm.
   pub readonly held: Size? = none,
   pub readonly strengths: [Strength; 4] = [full_strength; 4],
-  wet_ticks: Size = 0,
+  // This is how much longer the strip on the arm has to drip.
+  pub readonly wet_ticks: Size = 0,
 }
   // Each bath holds one strip.
   claim every later in 0..@strips.size {
@@ -41,6 +42,8 @@ pub type Booth {
   claim if @held is some(i) {
     every earlier in 0..i { @strips[earlier].station != @strips[i].station }
   }
+  // An empty clip has nothing to drip.
+  claim @held is not none or @wet_ticks == 0
   // The strength that a strip records is the one that its bath really has.
   claim every strip in @strips {
     if strip.station.bath is some(bath) { strip.soaks[Int(bath)].strength == @strengths[Int(bath)] }
@@ -68,7 +71,12 @@ pub fn Booth.is_in_use(self, bath: Bath) -> Bool {
 }
 
 // How many drops are left on the strip that the arm carries.
-pub fn Booth.drops(self) -> Size { @wet_ticks.ceil_div(ticks_per_drop) }
+pub fn Booth.drops(self) -> Size {
+  // A drop falls every three ticks, and counts until it has fallen.
+  claim 3 * (result - 1) < @wet_ticks <= 3 * result
+
+  @wet_ticks.ceil_div(ticks_per_drop)
+}
 
 // Every strip that there was is still there, with its own four faces in the same order.
 pub spec fn keeps_faces(before: [Strip], after: [Strip]) -> Bool {

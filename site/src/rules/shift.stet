@@ -79,6 +79,24 @@ pub fn Shift.tick(edit self) {
     }
   }
 
+  // A strip comes out of a liquid with 1.5 seconds of dripping to do, and drips only at rest.
+  claim if @booth.held is some(i) {
+    @booth.wet_ticks
+      == if old @booth.held != i {
+        if @booth.strips[i].station is :developer | :rinse | :fixer { 15 } else { 0 }
+      } else if old @arm.is_resting() {
+        max(old @booth.wet_ticks - 1, 0)
+      } else {
+        old @booth.wet_ticks
+      }
+  }
+
+  // A bath loses 3 points for each drop that's brought to it, and the developer 2 for each strip
+  // that leaves it. Nothing else changes a bath.
+  claim every bath: Bath {
+    @booth.strength(bath) == max(old @booth.strength(bath) - loss(bath, old @booth, @booth), 40)
+  }
+
   @booth.tick()
   @arm.tick(edit @booth)
 
@@ -87,6 +105,15 @@ pub fn Shift.tick(edit self) {
   if @seated_ticks < @sitting_ticks() { return }
   @booth.expose(sitting)
   @seated_ticks = 0
+}
+
+spec fn loss(bath: Bath, before: Booth, after: Booth) -> Int {
+  i = before.held else return 0
+  from = before.strips[i].station
+  to = after.strips.get(i)?.station else return 0
+  if from == to { return 0 }
+  if to.bath == bath { return 3 * before.drops() }
+  if from == :developer and bath == :developer { 2 } else { 0 }
 }
 
 fn Shift.sitting_ticks(self) -> Int {
