@@ -29,6 +29,10 @@ pub type Shift {
   // Every strip has its own customer's four faces, in the order they were taken.
   claim @booth.strips.size <= @sittings.size
   claim every i in 0..@booth.strips.size { @booth.strips[i].sitting == @sittings[i] }
+  // No two strips have the same number.
+  claim every i, strip in @booth.strips { strip.number == i + 1 }
+  claim @sittings.size == @rota.customers
+  claim @seated_ticks < if @booth.strips.is_empty() { first_sitting_ticks } else { @rota.gap }
 
 pub fn Shift.new(rota: Rota, seed: Int) -> Shift {
   claim result.refills == 2 and result.booth.strengths == [100; 4]
@@ -39,7 +43,14 @@ pub fn Shift.new(rota: Rota, seed: Int) -> Shift {
 
 pub fn Shift.tick(edit self) {
   claim @rota == old @rota and @sittings == old @sittings and @refills == old @refills
-  claim old @booth.strips.size <= @booth.strips.size
+
+  // The flash keeps firing, whatever the arm does: a strip drops as each sitting's time is up.
+  spec has_customer = old @booth.strips.size < old @sittings.size
+  spec is_due = has_customer and old @seated_ticks + 1 == old @sitting_ticks()
+  claim @booth.strips.size == old @booth.strips.size + (if is_due { 1 } else { 0 })
+  claim if has_customer {
+    @seated_ticks == if is_due { 0 } else { old @seated_ticks + 1 }
+  }
 
   // A strip gains one tick in the bath that it's lying in, and its other soaks don't change.
   claim every i, was in old @booth.strips {
@@ -101,10 +112,12 @@ pub fn Shift.tick(edit self) {
   @arm.tick(edit @booth)
 
   sitting = @sittings.get(@booth.strips.size) else return
-  @seated_ticks += 1
-  if @seated_ticks < @sitting_ticks() { return }
-  @booth.expose(sitting)
-  @seated_ticks = 0
+  if @seated_ticks + 1 < @sitting_ticks() {
+    @seated_ticks += 1
+  } else {
+    @booth.expose(sitting)
+    @seated_ticks = 0
+  }
 }
 
 spec fn loss(bath: Bath, before: Booth, after: Booth) -> Int {
@@ -164,9 +177,16 @@ pub fn Shift.renew(edit self, bath: Bath) {
 }
 
 // The strips that have reached their customers, oldest first.
-pub fn Shift.album(self) -> List<Strip> { @booth.resting_at(:slot) }
+pub fn Shift.album(self) -> List<Strip> {
+  claim result == @booth.strips.filter(strip => strip.station == :slot)
+
+  @booth.resting_at(:slot)
+}
 
 pub fn Shift.is_over(self) -> Bool {
+  // A shift never ends by itself while a customer is waiting, and never goes on after that.
+  claim result == (@album().size == @rota.customers)
+
   @booth.strips.size == @sittings.size and @booth.strips.all(strip => strip.station == :slot)
 }
 
@@ -178,6 +198,15 @@ const hold_ticks = 4
 
 // The four flashes and the strip's arrival are evenly spaced over a sitting.
 pub fn Shift.pose(self) -> Pose? {
+  claim never panics
+  claim (result is none) == (@booth.strips.size == @sittings.size)
+
+  // The faces taken so far are the first ones of the strip that will drop next.
+  claim if result is some(pose) {
+    next = @sittings[@booth.strips.size]
+    pose.person == next.person and every i, face in pose.taken { next.faces.get(i) == face }
+  }
+
   sitting = try @sittings.get(@booth.strips.size)
   spacing = @sitting_ticks() / (faces_per_strip + 1)
   Pose {
