@@ -33,10 +33,30 @@ const spoiling_severity = 50
 
 pub data Flaw { key fault: Fault, severity: Int } where 1 <= severity <= worst_severity
 
+// README.md's table of safe spans, written apart from the tables that the code uses.
+spec fn is_cause(soak: Soak, fault: Fault) -> Bool {
+  work = soak.ticks * soak.strength
+  match fault {
+    :pale => soak.bath == :developer and work < 60 * 100
+    :muddy => soak.bath == :developer and soak.ticks > 100
+    :streaked => soak.bath == :rinse and work < 40 * 100
+    :warped => soak.bath == :rinse and soak.ticks > 80
+    :fogged => soak.bath == :fixer and work < 80 * 100
+    :bleached => soak.bath == :fixer and soak.ticks > 150
+    :smudged => soak.bath == :dryer and work < 70 * 100
+    :scorched => soak.bath == :dryer and soak.ticks > 140
+  }
+}
+
 // A flaw's severity is the percentage of the bath's work that was left undone, or the number of
 // ticks by which the strip overstayed. In a very weak bath it can have both.
 pub fn flaws_of(soak: Soak) -> List<Flaw> {
   claim result.is_empty() == (soak.needed() <= soak.ticks <= soak.bath.longest)
+
+  // A flaw blames the bath that caused it, and never says that a short soak was a long one.
+  claim every fault: Fault {
+    result.count(flaw => flaw.fault == fault) == if is_cause(soak, fault) { 1 } else { 0 }
+  }
 
   var flaws = List<Flaw>()
   percent_done = soak.ticks * soak.strength / soak.bath.shortest
@@ -78,6 +98,7 @@ pub type Grade = perfect | passable | spoiled
 
 pub fn Look.grade(self) -> Grade {
   claim (result == :perfect) == @flaws.is_empty()
+  claim (result == :spoiled) == (@flaws.sum(flaw => flaw.severity) >= 50)
 
   if @flaws.is_empty() { return :perfect }
   if @flaws.sum(flaw => flaw.severity) < spoiling_severity { :passable } else { :spoiled }

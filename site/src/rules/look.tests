@@ -25,6 +25,18 @@ test "a time that's perfect in a fresh bath falls short in a weak one" {
     == [Flaw { fault: :streaked, severity: 30 }]
 }
 
+test "a flaw counts each percent of work undone, or each tick too long" {
+  bath = each(Bath.all)
+  (shortest, longest) = [(60, 100), (40, 80), (80, 150), (70, 140)][Int(bath)]
+  for strength in 40..=100 {
+    for ticks in 0..=260 {
+      percents_undone = List.filled_by(100, i => i + 1).count(n => ticks * strength < n * shortest)
+      expected = [percents_undone, min(ticks - longest, 100)].filter(points => points > 0)
+      expect flaws_of(Soak { bath, ticks, strength }).map(flaw => flaw.severity) == expected
+    }
+  }
+}
+
 test "a spent bath can leave both of its faults" {
   expect flaws_of(Soak { bath: :rinse, ticks: 85, strength: 40 })
     == [Flaw { fault: :streaked, severity: 15 }, Flaw { fault: :warped, severity: 5 }]

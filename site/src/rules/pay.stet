@@ -29,6 +29,13 @@ pub proof fn care_always_pays(grade: Grade, short: Size, long: Size) {
 
 pub fn pay_for(strip: Strip) -> Int { pay(strip.look().grade(), strip.age) }
 
+// The same goes for real strips, which are what the page pays for.
+pub proof fn care_pays_for_strips(a: Strip, b: Strip) {
+  claim if a.look().flaws.is_empty() and not b.look().flaws.is_empty() { pay_for(a) >= pay_for(b) }
+  claim if a.soaks == b.soaks and a.age <= b.age { pay_for(a) >= pay_for(b) }
+  claim (pay_for(a) == 0) == (a.look().grade() == :spoiled)
+}
+
 pub fn takings(album: [Strip]) -> Int { album.sum(pay_for) }
 
 // Each star takes this percentage of the most that the customers could have paid.

@@ -1,6 +1,6 @@
 // A strip of paper, and the stations that it passes on its way through the booth.
 import ./baths { Bath, Soak, Strength }
-import ./look { Look }
+import ./look { Look, flaws_of }
 import ./people { Sitting }
 
 // These are in order along the arm's rail.
@@ -36,10 +36,18 @@ pub type Strip {
 
 pub fn Strip.new(number: Int, sitting: Sitting) -> Strip { Strip { number, sitting } }
 
-pub fn Strip.look(self) -> Look { Look.of(@soaks) }
+pub fn Strip.look(self) -> Look {
+  // A picture has the flaws of each of its own soaks, and no others.
+  claim result.flaws == @soaks.flat_map(flaws_of)
+
+  Look.of(@soaks)
+}
 
 // This is none for a strip that isn't at a bath.
 pub fn Strip.current_soak(self) -> Soak? {
+  claim result?.bath == @station.bath
+  claim if result is some(soak) { @soaks.has(soak) }
+
   if @station.bath is none { none } else { @soaks.last() }
 }
 
