@@ -21,7 +21,7 @@ pub var shift = Shift(:tuesday, 1)
 pub var inspected: Size? = none
 
 live is_running = @screen == :booth and not @is_paused and @inspected is none
-pub live plan = @shift.arm.plan(@shift.booth)
+pub live plan = @shift.plan()
 pub live album = @shift.album()
 pub live takings = pay.takings(@album)
 pub live advice = advise(@shift)

@@ -15,7 +15,10 @@ pub type Advice =
 
 // This goes by where the arm's orders will leave things, so it's never what was just ordered.
 pub fn advise(shift: Shift) -> Advice {
-  booth = shift.arm.plan(shift.booth)
+  // It never sends the arm where there would be nothing that it could do.
+  claim if result.station() is some(to) { shift.booth.can_follow(shift.arm.orders + [to]) }
+
+  booth = shift.plan()
   if booth.carried() is some(strip) { return advise_carrying(booth, strip) }
 
   movable = booth.strips.filter(strip => is_done(strip) and has_room_after(booth, strip.station))

@@ -31,13 +31,35 @@ pub fn Arm.is_resting(self) -> Bool {
 
 // Where the strips will be once all the orders so far have been carried out.
 pub fn Arm.plan(self, booth: Booth) -> Booth {
+  proved require booth.can_follow(@orders)
+  claim every next: Station {
+    result.can_follow([next]) == booth.can_follow(@orders + [next])
+  }
+
   var planned = copy booth
-  for station in @orders { carry_out(edit planned, station) }
+  for i, station in @orders {
+    invariant planned.can_follow(@orders[i..])
+    invariant every next: Station {
+      planned.can_follow(@orders[i..] + [next]) == booth.can_follow(@orders + [next])
+    }
+
+    spec before = planned
+    carry_out(edit planned, station)
+    prove every next: Station {
+      planned.can_follow(@orders[i + 1..] + [next]) == before.can_follow(@orders[i..] + [next])
+    } by {
+      prove (@orders[i..] + [next]).first() == station
+      prove (@orders[i..] + [next])[1..] == @orders[i + 1..] + [next]
+    }
+  }
+
   planned
 }
 
 // Adds a station to the orders, if there will be something to do when the arm gets there.
 pub fn Arm.order(edit self, station: Station, booth: Booth) fails Refusal {
+  proved require booth.can_follow(@orders)
+  claim booth.can_follow(@orders)
   claim if fails { identical(self, old self) }
 
   if @is_repeat(station) { return }
@@ -55,6 +77,8 @@ pub fn Arm.is_repeat(self, station: Station) -> Bool {
 pub fn Arm.cancel(edit self) { @orders.clear() }
 
 pub fn Arm.tick(edit self, edit booth: Booth) {
+  proved require booth.can_follow(@orders)
+  claim booth.can_follow(@orders)
   claim (@place - old @place).abs() + (@depth - old @depth).abs() <= 1
   claim booth.strips.size == old booth.strips.size and keeps_faces(old booth.strips, booth.strips)
 
@@ -80,6 +104,7 @@ pub fn Arm.tick(edit self, edit booth: Booth) {
 
 fn Arm.lower(edit self, station: Station, edit booth: Booth) {
   proved require @orders.first() == station and @place == place_of(station) and not @is_rising
+  proved require booth.can_follow(@orders)
 
   @depth += 1
   if @depth < full_depth { return }
@@ -89,6 +114,8 @@ fn Arm.lower(edit self, station: Station, edit booth: Booth) {
 }
 
 fn carry_out(edit booth: Booth, station: Station) {
+  proved require booth.can_follow([station])
+
   booth.work(station) catch _ {
     panic("an order is checked against the plan when it's given")
   }

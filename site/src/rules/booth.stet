@@ -1,6 +1,7 @@
 // Where every strip is, and what the arm's clip can do about it. The time that the arm takes is
 // in arm.stet.
 import ./baths { Bath, Soak, Strength, full_strength, weakened }
+import ./orders { can_work }
 import ./people { Sitting }
 import ./strip { Station, Strip, following }
 
@@ -43,7 +44,7 @@ pub type Booth {
     every earlier in 0..i { @strips[earlier].station != @strips[i].station }
   }
   // An empty clip has nothing to drip.
-  claim @held is not none or @wet_ticks == 0
+  claim @wet_ticks <= if @held is none { 0 } else { drops_when_lifted * ticks_per_drop }
   // The strength that a strip records is the one that its bath really has.
   claim every strip in @strips {
     if strip.station.bath is some(bath) { strip.soaks[Int(bath)].strength == @strengths[Int(bath)] }
@@ -83,8 +84,15 @@ pub spec fn keeps_faces(before: [Strip], after: [Strip]) -> Bool {
   before.size <= after.size and every i in 0..before.size { after[i].sitting == before[i].sitting }
 }
 
+pub spec fn Booth.stations(self) -> [Station] { @strips.map(strip => strip.station) }
+
+pub spec fn Booth.can_follow(self, orders: [Station]) -> Bool {
+  can_work(@stations(), @held, orders)
+}
+
 pub fn Booth.expose(edit self, sitting: Sitting) {
   claim @strips == old @strips + [Strip(@strips.size, sitting)]
+  claim @stations() == old @stations() + [Station.camera]
 
   @strips.push(Strip(@strips.size + 1, sitting))
 }
@@ -109,6 +117,14 @@ pub fn Booth.move_at(self, station: Station) -> Move fails Refusal {
 
 // Lets go of the strip that the arm carries, or else takes hold of the oldest one at the station.
 pub fn Booth.work(edit self, station: Station) fails Refusal {
+  // It accepts just what orders.stet allows, and leaves things as that expects.
+  claim succeeds == old @can_follow([station])
+  claim every orders: [Station] {
+    if orders.first() == station {
+      (old self).can_follow(orders) == (succeeds and @can_follow(orders[1..]))
+    }
+  }
+
   claim if fails { identical(self, old self) }
   claim @strips.size == old @strips.size and keeps_faces(old @strips, @strips)
 
@@ -173,6 +189,7 @@ fn Booth.weaken(edit self, bath: Bath, loss: Size) {
 
 // Lets one tick pass for every strip.
 pub fn Booth.tick(edit self) {
+  claim @stations() == old @stations()
   claim @strips.size == old @strips.size and keeps_faces(old @strips, @strips)
 
   // A strip gains a tick in the bath that it's lying in, and in no other.

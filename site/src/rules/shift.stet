@@ -2,6 +2,7 @@
 import ./arm { Arm, full_depth, place_of }
 import ./baths { Bath }
 import ./booth { Booth, Refusal, differ_only_in_strengths }
+import ./orders { new_strip_keeps_orders }
 import ./people { Face, Person, Sitting, crowd, faces_per_strip }
 import ./strip { Station, Strip }
 
@@ -31,6 +32,8 @@ pub type Shift {
   claim every i in 0..@booth.strips.size { @booth.strips[i].sitting == @sittings[i] }
   // No two strips have the same number.
   claim every i, strip in @booth.strips { strip.number == i + 1 }
+  // The arm can carry out every order that it has accepted.
+  claim @booth.can_follow(@arm.orders)
   claim @sittings.size == @rota.customers
   claim @seated_ticks < if @booth.strips.is_empty() { first_sitting_ticks } else { @rota.gap }
 
@@ -42,6 +45,8 @@ pub fn Shift.new(rota: Rota, seed: Int) -> Shift {
 }
 
 pub fn Shift.tick(edit self) {
+  // A panic would stop the clock for good. The exception is a count of ticks that passes 2^56.
+  claim never panics except [Strip.tick]
   claim @rota == old @rota and @sittings == old @sittings and @refills == old @refills
 
   // The flash keeps firing, whatever the arm does: a strip drops as each sitting's time is up.
@@ -115,6 +120,7 @@ pub fn Shift.tick(edit self) {
   if @seated_ticks + 1 < @sitting_ticks() {
     @seated_ticks += 1
   } else {
+    proof new_strip_keeps_orders(@booth.stations(), @booth.held, @arm.orders)
     @booth.expose(sitting)
     @seated_ticks = 0
   }
@@ -134,11 +140,22 @@ fn Shift.sitting_ticks(self) -> Int {
 }
 
 pub fn Shift.order(edit self, station: Station) fails Refusal {
+  // An order is accepted exactly when the arm has room for it and will be able to carry it out.
+  spec is_repeat = old @arm.is_repeat(station)
+  spec wanted = old @arm.orders + [station]
+  claim succeeds == (is_repeat or wanted.size <= 4 and @booth.can_follow(wanted))
+  claim @arm.orders == if fails or is_repeat { old @arm.orders } else { wanted }
+  claim never panics
+
+  // It moves nothing until the clock ticks.
   claim identical(self, Shift { ..old self, arm: @arm })
   claim @arm.place == old @arm.place and @arm.depth == old @arm.depth
 
   @arm.order(station, @booth)
 }
+
+// Where the strips will be once the arm has carried out its orders.
+pub fn Shift.plan(self) -> Booth { @arm.plan(@booth) }
 
 // Where the arm will be after the next tick, so that it can be drawn on its way there.
 pub fn Shift.next_arm(self) -> Arm {
