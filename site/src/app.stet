@@ -2,6 +2,7 @@ import widgets/tooltips
 
 import ./game
 import ./keys
+import ./rules/shift { Shift }
 import ./views/pause { Pause }
 import ./views/album { Album }
 import ./views/close_up { CloseUp }
@@ -11,6 +12,9 @@ import ./views/stations { Stations }
 import ./views/summary { Summary }
 import ./views/top_bar { TopBar }
 import ./views/welcome { Welcome }
+
+// Only the clock lets time pass, so no click or key can cost a strip a tick.
+claim never uses Shift.tick except [game.keep_time]
 
 view Page() {
   <main class="dark" on.keydown={keys.press(event)}>

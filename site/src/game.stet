@@ -51,6 +51,8 @@ task keep_time {
 }
 
 fn tick() {
+  claim Shift.tick.calls.size == 1
+
   before = @shift
   @shift.tick()
   for cue in cues(before, @shift) { sound.play(cue) }
