@@ -14,6 +14,13 @@ pub type Place = sample | darkroom | album | close_up
 
 pub fn print_id(place: Place, number: Int) -> Int { number * Place.all.size + Int(place) }
 
+// If two prints shared an id, one of them would be drawn through the other's filter.
+pub proof fn ids_are_distinct(place: Place, number: Size, other_place: Place, other_number: Size) {
+  claim if print_id(place, number) == print_id(other_place, other_number) {
+    place == other_place and number == other_number
+  }
+}
+
 // A print as a picture on its own, and not as part of a larger drawing.
 pub view PrintPicture(sitting: Sitting, look: Look, id: Int) {
   faces = sitting.faces.map(face => face.expression.title).join(", ")
