@@ -1,12 +1,17 @@
 // Checks the pixels of prints, so that a flaw can't be named and yet not show.
-import ./pixels/bitmap { distance, draw_all }
+import ./pixels/bitmap { Pixel, distance, draw_all, percent_changed }
 import ./pixels/diagnosis { diagnose }
+import /site/src/art/portrait { Portrait }
 import /site/src/art/print { PrintPicture }
 import /site/src/rules/look { Fault, Flaw, Look }
-import /site/src/rules/people { Sitting, crowd }
+import /site/src/rules/people { Expression, Face, Person, Sitting, crowd }
 
 fn main() -> u8 {
-  problems = crowd(1, 4).flat_map(check_each_flaw)
+  sittings = crowd(1, 4)
+  problems = sittings.flat_map(check_each_flaw)
+    + check_pairs_of_flaws(sittings[0])
+    + check_frames(sittings[0])
+    + check_expressions(sittings[0].person)
   for problem in problems { Console.print(problem) }
   if problems.is_empty() { 0 } else { 1 }
 }
@@ -28,6 +33,72 @@ fn check_each_flaw(sitting: Sitting) -> List<Text> {
     if seen != flaw.fault { problems.push("{strip} looks {seen?.name else "unharmed"}.") }
     if flaw.severity > 1 and distance(bitmaps[i], perfect) <= distance(bitmaps[i - 1], perfect) {
       problems.push("{strip} looks no worse than a milder one.")
+    }
+  }
+
+  problems
+}
+
+// On a passable strip, one flaw never hides another.
+fn check_pairs_of_flaws(sitting: Sitting) -> List<Text> {
+  flaws = Fault.all.map(fault => Flaw { fault, severity: 24 })
+  var pairs = List<(Int, Int)>()
+  for second in 0..flaws.size {
+    for first in 0..second { pairs.push((first, second)) }
+  }
+
+  alone = draw_all(flaws.map(flaw => svg_of(sitting, [flaw])))
+  together = draw_all(pairs.map(((a, b)) => svg_of(sitting, [flaws[a], flaws[b]])))
+
+  var problems = List<Text>()
+  for i, (a, b) in pairs {
+    for (one, other) in [(a, b), (b, a)] {
+      if percent_changed(together[i], alone[one]) < 2.0 {
+        problems.push(
+          "A {flaws[one].fault.name} strip doesn't show that it's {flaws[other].fault.name} too."
+        )
+      }
+    }
+  }
+
+  problems
+}
+
+// What the camera saw, drawn where a strip has the frame whose top is at `top`.
+fn exposure(person: Person, face: Face, top: Int) -> Text {
+  "<g transform='translate(6 {top})'>{Portrait.html(person, face).xml()}</g>"
+}
+
+fn frame_of(bitmap: [Pixel], top: Int) -> List<Pixel> {
+  bitmap.filter(pixel => 6 <= pixel.x < 106 and top <= pixel.y < top + 100)
+}
+
+// A perfect strip shows just what the camera saw, from the top down.
+fn check_frames(sitting: Sitting) -> List<Text> {
+  tops = [6, 112, 218, 324]
+  exposures = List.filled_by(tops.size, i => exposure(sitting.person, sitting.faces[i], tops[i]))
+  bitmaps = draw_all(exposures + [svg_of(sitting, [])])
+
+  var problems = List<Text>()
+  for i, top in tops {
+    if percent_changed(frame_of(bitmaps[i], top), bitmaps[tops.size]) > 0.0 {
+      problems.push("Frame {i + 1} isn't what its flash caught.")
+    }
+  }
+
+  problems
+}
+
+// No two expressions look alike, or the order of the faces couldn't be seen.
+fn check_expressions(person: Person) -> List<Text> {
+  bitmaps = draw_all(Expression.all.map(expression => exposure(person, Face { expression }, 0)))
+
+  var problems = List<Text>()
+  for i, expression in Expression.all {
+    for j, other in Expression.all[..i] {
+      if percent_changed(frame_of(bitmaps[i], 0), bitmaps[j]) < 1.0 {
+        problems.push("There's no telling {expression.title} from {other.title}.")
+      }
     }
   }
 
