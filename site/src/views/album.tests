@@ -23,7 +23,7 @@ test "strips come out as they were soaked, and their customers say so" {
   expect tab.attribute(css(".album li:nth-child(3) [data-fault=muddy]"), "opacity") == "0.4"
 }
 
-test "a strip has the faces that were seen out front, from the top down" {
+test "wherever a strip is drawn, it has the faces that were seen out front, from the top down" {
   set_time_limit(120s)
   tab = first_strip_waiting()
   wait(25s)
@@ -31,9 +31,15 @@ test "a strip has the faces that were seen out front, from the top down" {
   expect Set.of(seen).size == 4
   develop(tab)
   develop(tab)
-  expect seen == [6, 112, 218, 324].map(
-    y => expression_in(tab, ".album li:nth-child(2) [transform='translate(6 {y})']")
-  )
+  expect faces_in(tab, ".album li:nth-child(1)") != seen
+  expect faces_in(tab, ".album li:nth-child(2)") == seen
+  expect faces_in(tab, "[data-strip='2']") == seen
+  tab.click("Look at Nell's strip")
+  expect faces_in(tab, "#loupe") == seen
+}
+
+fn faces_in(tab: BrowserTab, print: Str) -> List<Text?> {
+  [6, 112, 218, 324].map(y => expression_in(tab, "{print} [transform='translate(6 {y})']"))
 }
 
 fn expression_in(tab: BrowserTab, selector: Str) -> Text? {
