@@ -42,3 +42,13 @@ test "the same crowd comes again only if the address has its number" {
   expect (first_customers(tab, address) == customers) == is_same
   expect first_customers(tab, "/?crowd=8") != customers
 }
+
+test "working a shift again brings the same shift" {
+  tab = first_strip_waiting()
+  for button in ["Pause", "End the shift now", "Choose a shift", "Start Saturday Fair"] {
+    tab.click(button)
+  }
+
+  for button in ["Pause", "End the shift now", "Work it again"] { tab.click(button) }
+  expect tab.is_visible("Album of Saturday Fair") and tab.count(css(".mount")) == 7
+}

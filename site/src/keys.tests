@@ -28,3 +28,9 @@ test "P pauses and carries on, and no order is taken in between" {
   for key in ["1", "p"] { tab.press(key) }
   expect not tab.is_visible("Carry on") and tab.count(css(".order")) == 0
 }
+
+test "X doesn't stop the arm during a pause" {
+  tab = first_strip_waiting()
+  for key in ["1", "2", "p", "x", "p"] { tab.press(key) }
+  expect tab.texts(css(".order")) == ["1", "2"]
+}

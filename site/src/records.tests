@@ -30,3 +30,13 @@ test "saved takings earn their stars, and ones that can't be read are ignored" {
   tab.visit("/")
   expect tab.texts(css(".best")) == ["No takings yet", best, "No takings yet"]
 }
+
+test "better takings replace that shift's best, and no other's" {
+  set_time_limit(120s)
+  tab = first_strip_waiting()
+  tab.store(:local, "records", `{"best_cents":{"tuesday":99,"fair":20}}`)
+  develop(tab)
+  for button in ["Pause", "End the shift now"] { tab.click(button) }
+  tab.reload()
+  expect tab.texts(css(".best")) == ["Best $1.00 ☆☆☆", "Best $0.20 ☆☆☆", "No takings yet"]
+}

@@ -47,6 +47,8 @@ pub fn switch_on() {
 }
 
 pub fn play(cue: Cue) {
+  claim if old @is_muted { play_note never called }
+
   if @is_muted { return }
   context = @audio else return
   for note in notes_of(cue) { play_note(context, note) }
