@@ -83,6 +83,16 @@ pub fn Shift.tick(edit self) {
   // The arm takes one step at most.
   claim (@arm.place - old @arm.place).abs() + (@arm.depth - old @arm.depth).abs() <= 1
 
+  // An order is crossed off just as the clip takes hold or lets go, right down at that station.
+  claim if @booth.held == old @booth.held {
+    @arm.orders == old @arm.orders
+  } else {
+    old @arm.orders.first() is some(station)
+      and @arm.orders == old @arm.orders[1..]
+      and @arm.place == place_of(station)
+      and @arm.depth == full_depth
+  }
+
   // A strip moves only when the arm lowers it into the very next station, as it was told to.
   claim every i, was in old @booth.strips {
     station = @booth.strips[i].station
