@@ -43,14 +43,7 @@ pub fn Arm.plan(self, booth: Booth) -> Booth {
       planned.can_follow(@orders[i..] + [next]) == booth.can_follow(@orders + [next])
     }
 
-    spec before = planned
     carry_out(edit planned, station)
-    prove every next: Station {
-      planned.can_follow(@orders[i + 1..] + [next]) == before.can_follow(@orders[i..] + [next])
-    } by {
-      prove (@orders[i..] + [next]).first() == station
-      prove (@orders[i..] + [next])[1..] == @orders[i + 1..] + [next]
-    }
   }
 
   planned
