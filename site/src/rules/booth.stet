@@ -43,7 +43,7 @@ pub type Booth {
   claim if @held is some(i) {
     every earlier in 0..i { @strips[earlier].station != @strips[i].station }
   }
-  // An empty clip has nothing to drip.
+  // An empty clip has nothing to drip, and a strip is never wetter than when it was lifted.
   claim @wet_ticks <= if @held is none { 0 } else { drops_when_lifted * ticks_per_drop }
   // The strength that a strip records is the one that its bath really has.
   claim every strip in @strips {

@@ -34,6 +34,7 @@ pub type Shift {
   claim every i, strip in @booth.strips { strip.number == i + 1 }
   // The arm can carry out every order that it has accepted.
   claim @booth.can_follow(@arm.orders)
+  // The rota says how many customers come, and how long each one sits.
   claim @sittings.size == @rota.customers
   claim @seated_ticks < if @booth.strips.is_empty() { first_sitting_ticks } else { @rota.gap }
 
@@ -120,7 +121,8 @@ pub fn Shift.tick(edit self) {
   // A bath loses 3 points for each drop that's brought to it, and the developer 2 for each strip
   // that leaves it. Nothing else changes a bath.
   claim every bath: Bath {
-    @booth.strength(bath) == max(old @booth.strength(bath) - loss(bath, old @booth, @booth), 40)
+    was = old @booth.strengths[Int(bath)]
+    @booth.strengths[Int(bath)] == max(was - loss(bath, old @booth, @booth), 40)
   }
 
   @booth.tick()
