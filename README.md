@@ -11,10 +11,11 @@ happened to it, or to save it as an SVG file.
 
 It's written in Stet, whose pages are experimental. It has only been tried in Chromium.
 
-    stet run --watch    # serves the page
-    stet test           # runs the tests
-    stet prove          # proves the claims
-    stet release        # writes the site to site/dist
+    stet run --watch       # serves the page
+    stet test              # runs the tests
+    stet test --scripts    # also checks the prints' pixels, with the `chromium` that's on PATH
+    stet prove             # proves the claims
+    stet release           # writes the site to site/dist
 
 ## The rules
 
@@ -40,41 +41,82 @@ The brief leaves the numbers and the scoring open, so these are this page's own 
   A passable one earns half, and a spoiled one nothing. Stars come at 40%, 60% and 80% of $1 a head.
 - **Advice.** The line under the controls doesn't look ahead. It's enough for a perfect Quiet Tuesday,
   but the busy shifts need a plan.
-- **The clock** stops in a pause, in a close-up, and when you leave the window.
+- **The clock** stops in a pause, in a close-up, and when you leave the window. If the browser stalls,
+  a frame counts for a quarter of a second at most.
 - **What's kept.** The browser remembers your best takings and whether the sound is on. An album lasts
-  until you leave its shift. An address that ends in `?crowd=7`, or any other number, always brings
-  the same customers.
+  until you leave its shift. An address that ends in `?crowd=7`, or any other whole number of up to
+  18 digits, always brings the same customers.
 
 ## What's proved
 
-These hold whatever the player does.
+These hold whatever the player does. The claims about play are on `Shift` and the four ways in which
+the page changes one: a tick, an order, a stop and a refill.
 
-- Each bath holds at most one strip. The arm carries at most one, since its type has room for no more.
-- A strip enters the baths in order, skips none, and never overtakes another.
-- Every strip keeps its own customer's four faces, in their order, and the arm never loses a strip.
-- A soak starts from zero. Each tick of the booth adds one tick to the soak of each strip that's lying
-  in a bath, and to no other. Moving a strip never changes a soak, and the strength that a soak
+- **Baths.** Each holds at most one strip. A strip enters them in order, skips none, and never
+  overtakes another.
+- **Faces.** Every strip keeps its own customer's four faces, in their order, and none is ever lost.
+  Customers keep sitting, and their strips keep dropping, whatever the arm does.
+- **Soaks.** A soak starts from zero. Each tick of the shift adds one tick to the soak of each strip
+  that's lying in a bath, and to no other. Nothing else changes a soak, and the strength that it
   records is the one that its bath has for the whole stay.
-- A picture has no flaw exactly when each of its soaks was long enough for that strength, and not too
-  long.
-- A drained strip doesn't weaken the next bath, and a wet one takes 3 points a drop, down to 40%.
-- The arm moves at most one step in a tick, and is only ever lowered over a station.
-- A flawed strip never pays more than a perfect one, and no strip pays more for a longer wait.
+- **Flaws.** A strip has a flaw exactly when one of its own soaks was too short for that strength, or
+  too long, and it's the flaw that the table above gives. It's spoiled exactly when they add up to 50.
+- **Drips.** A strip leaves a liquid with five drops, and loses one for every three ticks that the arm
+  stands still. A bath loses 3 points for each drop that's brought to it, and the developer 2 for each
+  strip that moves on, down to 40%. Nothing else weakens a bath.
+- **Refills.** A shift has two. One works exactly when some are left and the bath is weak and not in
+  use. It brings that bath to 100%, and leaves the other baths, the strips, the drops and the arm alone.
+- **The arm** carries at most one strip, since its type has room for no more. It moves at most one step
+  in a tick, never stands still with an order to carry out, and is only ever lowered over a station.
+  It takes hold or lets go only when it's right down at the station that it was sent to.
+- **Orders.** Apart from a double click, an order is accepted exactly when fewer than four are waiting
+  and it can be carried out after them. Nothing that happens later can make it impossible. An order or
+  a stop moves nothing by itself, and the advice never names a station where there's nothing to do.
+- **The album** has just the delivered strips, oldest first, and they never change again. A shift is
+  over exactly when it has them all.
+- **Pay.** A customer's wait grows with each tick until their strip is delivered. A flawed strip never
+  pays more than a perfect one, no strip pays more for a longer wait, and only a spoiled one is free.
+- **The page.** Only its clock ticks the shift, and no note starts while it's muted. Prints that differ
+  in their number or their place on the page get different ids for their filters.
+
+### Where the proofs stop
+
+- They count ticks, and not seconds. Turning frames into ticks, and stopping the clock, are only tested.
+- They end at the values that a view is given. No claim says what's drawn, which strip or id a view
+  passes on, or which click or key makes which call.
+- They take the code's word for what a double click is, and for how long each customer sits.
+- A tick, an order and the camera's view are proved not to panic, except in `Strip.tick`, whose counts
+  are checked for overflow at run time. Elsewhere, an index or a sum that isn't proved is checked at
+  run time too, and a claim covers only the calls that return.
+- The claims about the page rely on Stet's model of pages, which is experimental.
 
 ## What's only tested
 
-- That the rules add up to a game: soaks agree with a stopwatch under random play, drops fall at the
-  right pace, the faces on a strip are the ones that the flashes caught, and each shift can be won
-  with three stars.
-- Which flaw a bad soak gives and how badly, and the exact pay and stars.
-- Everything that's drawn. Page tests play whole strips and a whole shift, and read back the timers,
-  gauges, faces, stains, album, summary and saved records.
-- When each sound is due. Nothing checks how they sound.
+- That the rules add up to a game: the faces on a strip are the ones that were being pulled at the
+  flashes, the arm takes as long as it should, the advice is good, and each shift can be won with three
+  stars.
+- How many points a flaw counts, at every strength and for every time up to 26 s. The exact pay and
+  stars are tested on examples.
+- That the clock keeps time at 4, 60 and 144 frames a second, slows down below that, and stops in a
+  pause, a close-up or a hidden tab.
+- What a print looks like. test/pictures.stet has Chromium draw prints, and reads their pixels. Each of
+  the eight flaws has to be recognized as itself, even at one point, to show more as it gets worse, and
+  to show beside any other. A perfect strip has to match what the camera saw, frame by frame, and no
+  two expressions may look alike. These prints are drawn alone, without the page's style sheets.
+- The rest of what's drawn. Page tests play whole strips and a whole shift, and read back the timers,
+  gauges, album, summary and saved records. They check that a strip has its own faces and flaws in the
+  darkroom, the album and the close-up, and that no two prints in the first two share a filter or a
+  gradient.
+- When each sound is due.
+
+Nothing checks how the sounds sound. Nor does anything check that the clock stops when the window
+loses the focus but stays in view, since no step of a page test was found that does that.
 
 ## The code
 
-All of it is in site/src. rules/ has the rules and their claims, with no vars or views. game.stet has
-the state and the clock, art/ draws portraits and prints, and views/ has the screens.
+The page is in site/src. rules/ has the rules and their claims, with no vars or views. game.stet has
+the state and the clock, art/ draws portraits and prints, and views/ has the screens. The check of
+pixels is in test/, and proofs/ has what `stet prove` saved to be quicker next time.
 
 The page uses Stet's look, icons, dialog, tooltips, shortcuts and extra/zoomable. It leaves out
 toasts, which would cover the controls during play, and tabs, since both sides of the wall have to be
