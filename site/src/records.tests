@@ -1,4 +1,4 @@
-import test_tabs { css, open_blank_tab }
+import test_tabs { css, open_blank_tab, wait }
 
 import ./playing { develop, first_strip_waiting }
 
@@ -39,4 +39,16 @@ test "better takings replace that shift's best, and no other's" {
   for button in ["Pause", "End the shift now"] { tab.click(button) }
   tab.reload()
   expect tab.texts(css(".best")) == ["Best $1.00 ☆☆☆", "Best $0.20 ☆☆☆", "No takings yet"]
+}
+
+test "a finished shift counts, though its player leaves from a close-up before the summary" {
+  set_time_limit(120s)
+  tab = first_strip_waiting()
+  develop(tab)
+  for _ in 0..3 { develop(tab, soaks: [1s, 1s, 1s, 7s]) }
+  expect tab.texts(css(".count")) == ["0 waiting", "4 done"]
+  tab.click("Look at Pearl's strip")
+  wait(1m)
+  tab.reload()
+  expect tab.texts(css(".best")) == ["Best $1.00 ☆☆☆", "No takings yet", "No takings yet"]
 }
