@@ -26,6 +26,9 @@ pub live album = @shift.album()
 pub live takings = pay.takings(@album)
 pub live advice = advise(@shift)
 
+// The tab may be closed at any moment, so what has been earned is always on record already.
+tested claim @takings <= (records.best(@shift.rota) else 0)
+
 // This is why the last order was refused, for as long as that's shown.
 pub var refusal: Refusal? = none
 
