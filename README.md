@@ -43,9 +43,10 @@ The brief leaves the numbers and the scoring open, so these are this page's own 
   but the busy shifts need a plan.
 - **The clock** stops in a pause, in a close-up, and when you leave the window. If the browser stalls,
   a frame counts for a quarter of a second at most.
-- **What's kept.** The browser remembers your best takings and whether the sound is on. An album lasts
-  until you leave its shift. An address that ends in `?crowd=7`, or any other whole number of up to
-  18 digits, always brings the same customers.
+- **What's kept.** The browser remembers your best takings and whether the sound is on. Takings count
+  as soon as they're earned, even if you never finish the shift. An album lasts until you leave its
+  shift or reload. An address that ends in `?crowd=7`, or any other whole number of up to 18 digits,
+  always brings the same customers.
 
 ## What's proved
 

@@ -57,7 +57,9 @@ fn tick() {
   claim Shift.tick.calls.size == 1
 
   before = @shift
+  earned = @takings
   @shift.tick()
+  if @takings > earned { records.record(@shift.rota, @takings) }
   for cue in cues(before, @shift) { sound.play(cue) }
 }
 
@@ -90,7 +92,6 @@ pub fn set_paused(is_on: Bool) { @is_paused = is_on }
 pub fn inspect(index: Size?) { @inspected = index }
 
 pub fn finish() {
-  records.record(@shift.rota, @takings)
   @is_paused = false
   @screen = :summary
 }

@@ -52,3 +52,12 @@ test "a finished shift counts, though its player leaves from a close-up before t
   tab.reload()
   expect tab.texts(css(".best")) == ["Best $1.00 ☆☆☆", "No takings yet", "No takings yet"]
 }
+
+test "the shift goes on if its takings can't be saved" {
+  set_time_limit(120s)
+  tab = first_strip_waiting()
+  tab.set_storage_full(true)
+  for _ in 0..2 { develop(tab) }
+  expect tab.texts(css(".takings b")) == ["$1.90"]
+  expect tab.has_text(css("body"), "couldn't be saved")
+}
