@@ -1,4 +1,4 @@
-import test_tabs { css, wait }
+import test_tabs { becomes_true, css, wait }
 
 import /site/src/playing { first_strip_waiting, send }
 
@@ -31,4 +31,27 @@ test "stopping the arm forgets its orders, and it keeps hold of its strip" {
   send(tab, "Developer", 1s)
   send(tab, "Stop arm", 2s)
   expect tab.count(css(".clip [data-strip]")) == 1 and tab.is_disabled("Stop arm")
+}
+
+test "no order is offered while the arm has all that it can remember" {
+  tab = first_strip_waiting()
+  wait(30s)
+  send(tab, "Camera", 1s)
+  send(tab, "Developer", 8s)
+  send(tab, "Developer", 3s)
+  for station in ["Rinse", "Camera", "Developer", "Rinse"] { tab.click(station) }
+  expect tab.count(css(".order")) == 4
+  expect tab.texts(css(".possible")) == []
+  wait(1s)
+  expect tab.texts(css(".possible")) == ["Dip wet, −15%"]
+}
+
+test "putting a strip back is advised only once a click would do it" {
+  tab = first_strip_waiting()
+  send(tab, "Camera", 1s)
+  send(tab, "Developer", 2s)
+  tab.click("Developer")
+  expect becomes_true(2s, () => tab.has_text(css(".coach p"), "You can put it back."))
+  send(tab, "Developer", 2s)
+  expect tab.count(css("[data-station=developer] [data-strip]")) == 1
 }
