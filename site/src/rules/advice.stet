@@ -18,6 +18,11 @@ pub fn advise(shift: Shift) -> Advice {
   // It never sends the arm where there would be nothing that it could do.
   claim if result.station() is some(to) { shift.booth.can_follow(shift.arm.orders + [to]) }
 
+  // Nor does it ask for an order that the arm would refuse or ignore.
+  claim if result.station() is some(to) {
+    shift.arm.orders.size < 4 and not shift.arm.is_repeat(to)
+  }
+
   booth = shift.plan()
   if booth.carried() is some(strip) { return advise_carrying(booth, strip) }
 

@@ -1,3 +1,4 @@
+import random
 import test_tabs { css, wait }
 
 import /site/src/playing { first_strip_waiting, send }
@@ -63,4 +64,19 @@ test "the buttons look past the orders that the arm has yet to carry out" {
   tab = first_strip_waiting()
   tab.click("Camera")
   expect tab.texts(css(".possible")) == ["Dip Pearl"]
+}
+
+test "however busy the arm is, a station is lit exactly when it would take an order" {
+  set_time_limit(120s)
+  tab = first_strip_waiting()
+  wait(90s)
+  var rng = random.new(each(1..=3))
+  for _ in 0..300 {
+    number = rng.below(Station.all.size)
+    lit = tab.count(css("#station-{Station.all[number].name} :is(.possible, .advised)"))
+    orders = tab.count(css(".order"))
+    tab.press("{number + 1}")
+    expect tab.count(css(".order")) == orders + lit
+    if rng.chance(0.1) { wait(500ms) }
+  }
 }
