@@ -5,7 +5,7 @@ import ./rules/baths { Progress, Soak, seconds }
 import ./rules/booth { Booth, Refusal }
 import ./rules/strip { Station, Strip }
 
-// What the arm would do if it were sent to a station, or none if it would be refused.
+// What the arm would do if it were sent to a station, or none if there's nothing to do there.
 pub fn job_at(booth: Booth, station: Station) -> Text? {
   var after = copy booth
   after.work(station) catch _ { return none }
@@ -35,6 +35,7 @@ pub fn advice_line(advice: Advice) -> Text {
   match advice {
     :wait_for_customer => "Four flashes, and then a strip drops from the camera."
     :wait_for_baths => "Let it soak. Lift a strip when its needle is in the green."
+    :wait_for_arm => "Let the arm catch up."
     :drain(next) => "Hold still while it drips, or the drops will weaken the {next.name}."
     :lift(:camera) => "A strip is waiting. Lift it from the camera."
     :lift(station) => "The strip in the {station.name} is done. Lift it out."

@@ -7,6 +7,7 @@ import ./strip { Station, Strip, following }
 pub type Advice =
   | wait_for_customer
   | wait_for_baths
+  | wait_for_arm
   | drain(before: Station)
   | lift(Station)
   | pass_on(Station)
@@ -23,6 +24,12 @@ pub fn advise(shift: Shift) -> Advice {
     shift.arm.orders.size < 4 and not shift.arm.is_repeat(to)
   }
 
+  advice = next_step(shift)
+  to = advice.station() else return advice
+  if shift.arm.is_full() or shift.arm.is_repeat(to) { :wait_for_arm } else { advice }
+}
+
+fn next_step(shift: Shift) -> Advice {
   booth = shift.plan()
   if booth.carried() is some(strip) { return advise_carrying(booth, strip) }
 
@@ -50,7 +57,7 @@ fn advise_carrying(booth: Booth, strip: Strip) -> Advice {
 pub fn Advice.station(self) -> Station? {
   match self {
     :lift(station) | :pass_on(station) | :soak_longer(station) | :make_room(station) => station
-    :wait_for_customer | :wait_for_baths | :drain(_) => none
+    :wait_for_customer | :wait_for_baths | :wait_for_arm | :drain(_) => none
   }
 }
 

@@ -29,6 +29,8 @@ pub fn Arm.is_resting(self) -> Bool {
   @orders.is_empty() and @depth == 0 and @place % steps_between_stations == 0
 }
 
+pub fn Arm.is_full(self) -> Bool { @orders.size == most_orders }
+
 // Where the strips will be once all the orders so far have been carried out.
 pub fn Arm.plan(self, booth: Booth) -> Booth {
   proved require booth.can_follow(@orders)
@@ -56,7 +58,7 @@ pub fn Arm.order(edit self, station: Station, booth: Booth) fails Refusal {
   claim if fails { identical(self, old self) }
 
   if @is_repeat(station) { return }
-  if @orders.size == most_orders { fail Refusal.too_many_orders }
+  if @is_full() { fail Refusal.too_many_orders }
   _ = @plan(booth).move_at(station)
   @orders.push(station)
 }

@@ -22,7 +22,7 @@ pub view Stations() {
 }
 
 view StationButton(station: Station) {
-  live job = job_at(game.plan, station)
+  live job = if game.shift.arm.is_full() { none } else { job_at(game.plan, station) }
   live soak = game.shift.booth.resting_at(station).first()?.current_soak()
 
   <button
