@@ -1,6 +1,6 @@
 import test_tabs { becomes_true, css, wait }
 
-import /site/src/playing { first_strip_waiting, send }
+import /site/src/playing { develop, first_strip_waiting, send }
 
 with test_tabs
 
@@ -54,4 +54,32 @@ test "putting a strip back is advised only once a click would do it" {
   expect becomes_true(2s, () => tab.has_text(css(".coach p"), "You can put it back."))
   send(tab, "Developer", 2s)
   expect tab.count(css("[data-station=developer] [data-strip]")) == 1
+}
+
+test "no strip is promised after the last one" {
+  set_time_limit(120s)
+  tab = first_strip_waiting()
+  wait(30s)
+  for _ in 0..4 { develop(tab, soaks: [1s, 1s, 1s, 1s]) }
+  expect tab.texts(css(".coach p")) == ["That's the last strip of the shift."]
+}
+
+test "no green is promised in a bath that's too weak to have any" {
+  set_time_limit(120s)
+  tab = first_strip_waiting()
+  wait(90s)
+
+  // Each strip goes into the rinse dripping wet, and the fourth is left there.
+  for number in 1..=4 {
+    send(tab, "Camera", 3s)
+    send(tab, "Developer", 2s)
+    tab.click("Developer")
+    send(tab, "Rinse", 3s)
+    if number == 4 { break }
+    for station in ["Rinse", "Fixer", "Fixer", "Dryer", "Dryer", "Slot"] { send(tab, station, 2s) }
+  }
+
+  expect tab.texts(css("#station-rinse .strength")) == ["40%"]
+  expect tab.texts(css(".coach p"))
+    == ["The rinse is too weak for a perfect strip. Lift it as its needle nears the red."]
 }
