@@ -24,6 +24,14 @@ pub fn advise(shift: Shift) -> Advice {
     shift.arm.orders.size < 4 and not shift.arm.is_repeat(to)
   }
 
+  // It never says to wait for a customer, or for the green, if there's none to come.
+  claim if result == :wait_for_customer { shift.booth.strips.size < shift.rota.customers }
+  claim if result == :wait_for_baths {
+    any strip in shift.plan().strips {
+      strip.current_soak() is some(soak) and soak.ticks < soak.needed() <= soak.bath.longest
+    }
+  }
+
   advice = next_step(shift)
   to = advice.station() else return advice
   if shift.arm.is_full() or shift.arm.is_repeat(to) { :wait_for_arm } else { advice }
