@@ -20,7 +20,7 @@ pub fn job_at(booth: Booth, station: Station) -> Text? {
 }
 
 pub fn safe_span(soak: Soak) -> Text {
-  if soak.needed() > soak.bath.longest { return "Too weak" }
+  if not soak.has_safe_span() { return "Too weak" }
   "{seconds(soak.needed())}–{seconds(soak.bath.longest)} s"
 }
 
@@ -42,6 +42,9 @@ pub fn advice_line(advice: Advice) -> Text {
     :pass_on(station) => "Now take it to the {station.name}."
     :soak_longer(station) => "That strip needs longer in the {station.name}. You can put it back."
     :make_room(_) => "The next bath is taken. Put this strip back, and move the one ahead."
+    :too_weak(station) =>
+      "The {station.name} is too weak for a perfect strip. Lift it as its needle nears the red."
+    :all_done => "That's the last strip of the shift."
   }
 }
 

@@ -13,6 +13,8 @@ pub type Advice =
   | pass_on(Station)
   | soak_longer(Station)
   | make_room(Station)
+  | too_weak(Station)
+  | all_done
 
 // This goes by where the arm's orders will leave things, so it's never what was just ordered.
 pub fn advise(shift: Shift) -> Advice {
@@ -24,13 +26,17 @@ pub fn advise(shift: Shift) -> Advice {
     shift.arm.orders.size < 4 and not shift.arm.is_repeat(to)
   }
 
-  // It never says to wait for a customer, or for the green, if there's none to come.
+  // It never says to wait for an idle arm, or for a customer or a green that isn't coming.
+  claim if result == :wait_for_arm { not shift.arm.is_resting() }
   claim if result == :wait_for_customer { shift.booth.strips.size < shift.rota.customers }
   claim if result == :wait_for_baths {
     any strip in shift.plan().strips {
       strip.current_soak() is some(soak) and soak.ticks < soak.needed() <= soak.bath.longest
     }
   }
+
+  // It never says that the work is done while a customer has yet to sit.
+  claim if result == :all_done { shift.booth.strips.size == shift.rota.customers }
 
   advice = next_step(shift)
   to = advice.station() else return advice
@@ -47,11 +53,14 @@ fn next_step(shift: Shift) -> Advice {
     return :lift(:camera)
   }
 
-  if booth.strips.all(strip => strip.station == :slot) {
-    :wait_for_customer
-  } else {
-    :wait_for_baths
+  if booth.strips.any(will_be_ready) { return :wait_for_baths }
+
+  // The leading strip has room to move on, so it's neither done nor ever going to be ready.
+  if booth.strips.first_where(strip => strip.station.bath is not none) is some(strip) {
+    return :too_weak(strip.station)
   }
+
+  if shift.pose() is none { :all_done } else { :wait_for_customer }
 }
 
 fn advise_carrying(booth: Booth, strip: Strip) -> Advice {
@@ -66,11 +75,16 @@ pub fn Advice.station(self) -> Station? {
   match self {
     :lift(station) | :pass_on(station) | :soak_longer(station) | :make_room(station) => station
     :wait_for_customer | :wait_for_baths | :wait_for_arm | :drain(_) => none
+    :too_weak(_) | :all_done => none
   }
 }
 
 fn is_done(strip: Strip) -> Bool {
   strip.current_soak() is some(soak) and soak.progress() != :early
+}
+
+fn will_be_ready(strip: Strip) -> Bool {
+  strip.current_soak() is some(soak) and soak.progress() == :early and soak.has_safe_span()
 }
 
 fn ticks_to_spare(strip: Strip) -> Int {

@@ -1,3 +1,4 @@
+import random
 import ./arm { full_depth, place_of }
 import ./pay { stars, takings }
 import ./shift { Rota }
@@ -77,4 +78,26 @@ fn wait_for_camera(edit shift: Shift, ticks_early: Int = 0) {
       and pose.ticks_left > ticks_early {
     shift.tick()
   }
+}
+
+test "the advice finishes a shift from any muddle, and calls only a spent bath too weak" {
+  var shift = Shift(:new_year, 1), rng = random.new(each(1..=12))
+  for _ in 0..rng.below(2000) {
+    shift.order(Station.all[rng.below(Station.all.size)]) catch _ {}
+    shift.tick()
+  }
+
+  for _ in 0..3000 {
+    advice = advise(shift)
+    if advice.station() is some(to) { shift.order(to) }
+    if advice is :too_weak(station) {
+      bath = station.bath else panic("only a bath can be weak")
+      expect bath.longest * shift.plan().strength(bath) < bath.shortest * 100
+    }
+
+    if advice == :all_done { break }
+    shift.tick()
+  }
+
+  expect shift.plan().resting_at(:slot).size == 10
 }

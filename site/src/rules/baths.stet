@@ -31,6 +31,8 @@ pub fn Soak.needed(self) -> Int {
   (@bath.shortest * full_strength).ceil_div(@strength)
 }
 
+pub fn Soak.has_safe_span(self) -> Bool { @needed() <= @bath.longest }
+
 // The last stretch of a safe span, in which the player is told to hurry.
 const warning_ticks = 20
 
