@@ -39,15 +39,19 @@ fn tune(pitches: [F64]) -> List<Note> {
 }
 
 var audio: AudioContext? = none
+live is_switched_on = @audio is not none
 
 // Some browsers allow sound only if this is called during a click or a key press.
 pub fn switch_on() {
   if @is_muted { return }
-  if @audio is none and window.supports("AudioContext") { @audio = AudioContext() }
+  if not @is_switched_on and window.supports("AudioContext") { @audio = AudioContext() }
 }
 
 pub fn play(cue: Cue) {
   claim if old @is_muted { play_note never called }
+
+  // This is only tested, since it depends on the browser having Web Audio.
+  tested claim @is_muted or @is_switched_on
 
   if @is_muted { return }
   context = @audio else return
