@@ -54,6 +54,9 @@ pub fn play(cue: Cue) {
   tested claim @is_muted or @is_switched_on
 
   if @is_muted { return }
+
+  // Another tab may have turned the sound on.
+  switch_on()
   context = @audio else return
   for note in notes_of(cue) { play_note(context, note) }
 }
