@@ -44,6 +44,13 @@ test "the first screen and the busiest shift fit the window" {
   for part in ["html", ".booth", ".queue"] { expect not tab.overflows_horizontally(css(part)) }
 }
 
+test "the timers can be seen when a shift starts in half of a laptop's screen" {
+  tab = open_tab("/")
+  tab.resize(940, 700)
+  tab.click("Start Quiet Tuesday")
+  expect tab.bounding_box(css("#station-developer .time")).y < 680.0
+}
+
 test "two strips soak side by side, and the second can't join the first" {
   tab = first_strip_waiting()
   wait(30s)
