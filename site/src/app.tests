@@ -51,6 +51,27 @@ test "the timers can be seen when a shift starts in half of a laptop's screen" {
   expect tab.bounding_box(css("#station-developer .time")).y < 680.0
 }
 
+test "in a window of any shape, each shift starts with its timers and advice in view" {
+  set_time_limit(120s)
+  tab = open_tab("/")
+  width = each(360, 667, 844, 950, 1280)
+  for height in [340, 585, 700, 940] {
+    tab.resize(width, height)
+    for start in ["Start New Year's Eve", "Work it again"] {
+      tab.click(start)
+      for part in ["#readout-developer", ".coach p"] {
+        box = tab.bounding_box(css(part))
+        expect 0.0 <= box.y <= F64(height) - box.height
+      }
+
+      tab.press("p")
+      tab.click("End the shift now")
+    }
+
+    tab.click("Choose a shift")
+  }
+}
+
 test "two strips soak side by side, and the second can't join the first" {
   tab = first_strip_waiting()
   wait(30s)
