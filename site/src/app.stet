@@ -33,6 +33,9 @@ view Page() {
 
 // Taking the focus also scrolls the booth into view.
 view Cabinet() {
+  // If the booth is taller than the window, it's the controls at its foot that have to be seen.
+  task show_controls { Window.scroll_into_view("coach") }
+
   <div class="booth" tabindex="-1" autofocus>
     <Front/>
     <section aria-label="Behind the wall"><Stations/><Coach/></section>

@@ -5,7 +5,7 @@ import /site/src/game
 import /site/src/words { advice_line, refusal_line }
 
 pub view Coach() {
-  <div class="coach" class.refused={game.refusal is not none}>
+  <div id="coach" class="coach" class.refused={game.refusal is not none}>
     <Icon name={if game.refusal is none { icons.lightbulb } else { icons.triangle_alert }}/>
     <p role="status">{game.refusal.map(refusal_line) else advice_line(game.advice)}</p>
     <button
