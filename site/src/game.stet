@@ -29,6 +29,12 @@ pub live advice = advise(@shift)
 // The tab may be closed at any moment, so what has been earned is always on record already.
 tested claim @takings <= (records.best(@shift.rota) else 0)
 
+task keep_record {
+  restart on @takings
+
+  records.record(@shift.rota, @takings)
+}
+
 // This is why the last order was refused, for as long as that's shown.
 pub var refusal: Refusal? = none
 
@@ -57,9 +63,7 @@ fn tick() {
   claim Shift.tick.calls.size == 1
 
   before = @shift
-  earned = @takings
   @shift.tick()
-  if @takings > earned { records.record(@shift.rota, @takings) }
   for cue in cues(before, @shift) { sound.play(cue) }
 }
 
