@@ -29,6 +29,16 @@ pub fn Arm.is_resting(self) -> Bool {
   @orders.is_empty() and @depth == 0 and @place % steps_between_stations == 0
 }
 
+// How long the clip needs to come up, travel to a station and go right down there.
+pub spec fn Arm.ticks_to_reach(self, station: Station) -> Int {
+  distance = (@place - place_of(station)).abs()
+  if distance == 0 and not @is_rising {
+    full_depth - @depth
+  } else {
+    @depth + distance + full_depth
+  }
+}
+
 pub fn Arm.is_full(self) -> Bool { @orders.size == most_orders }
 
 // Where the strips will be once all the orders so far have been carried out.

@@ -40,7 +40,7 @@ pub type Shift {
 
 pub fn Shift.new(rota: Rota, seed: Int) -> Shift {
   claim result.refills == 2 and result.booth.strengths == [100; 4]
-  claim result.booth.strips.is_empty()
+  claim result.rota == rota and result.booth.strips.is_empty()
 
   Shift { rota, sittings: crowd(seed, rota.customers) }
 }
@@ -52,7 +52,8 @@ pub fn Shift.tick(edit self) {
 
   // The flash keeps firing, whatever the arm does: a strip drops as each sitting's time is up.
   spec has_customer = old @booth.strips.size < old @sittings.size
-  spec is_due = has_customer and old @seated_ticks + 1 == old @sitting_ticks()
+  spec time_allowed = if old @booth.strips.is_empty() { 50 } else { old @rota.gap }
+  spec is_due = has_customer and old @seated_ticks + 1 == time_allowed
   claim @booth.strips.size == old @booth.strips.size + (if is_due { 1 } else { 0 })
   claim if has_customer {
     @seated_ticks == if is_due { 0 } else { old @seated_ticks + 1 }
@@ -83,6 +84,12 @@ pub fn Shift.tick(edit self) {
 
   // The arm takes one step at most.
   claim (@arm.place - old @arm.place).abs() + (@arm.depth - old @arm.depth).abs() <= 1
+
+  // It never stalls or wanders: each tick carries out the first order, or brings that nearer.
+  claim if old @arm.orders.first() is some(to) and @arm.orders.size == old @arm.orders.size {
+    0 < @arm.ticks_to_reach(to) < 28
+      and @arm.ticks_to_reach(to) == (old @arm).ticks_to_reach(to) - 1
+  }
 
   // An order is crossed off just as the clip takes hold or lets go, right down at that station.
   claim if @booth.held == old @booth.held {
@@ -158,6 +165,12 @@ pub fn Shift.order(edit self, station: Station) fails Refusal {
   claim succeeds == (is_repeat or wanted.size <= 4 and @booth.can_follow(wanted))
   claim @arm.orders == if fails or is_repeat { old @arm.orders } else { wanted }
   claim never panics
+
+  // It's ignored only if it repeats the last order, or the clip is still down at that station.
+  claim if is_repeat {
+    @arm.orders.last() == station
+      or @arm.orders.is_empty() and @arm.depth > 0 and @arm.place == place_of(station)
+  }
 
   // It moves nothing until the clock ticks.
   claim identical(self, Shift { ..old self, arm: @arm })
