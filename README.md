@@ -33,8 +33,9 @@ The brief leaves the numbers and the scoring open, so these are this page's own 
 - **Drips.** A strip leaves a liquid with five drops, which take 1.5 s to fall, and fall only while
   the arm rests. Each one that's left takes 3 points from the next bath, down to 40%. The developer
   loses 2 points for each strip. Twice in a shift, you can refill a bath that no strip is using.
-- **The arm.** It remembers four orders, and takes a double click as one. A strip doesn't soak on the
-  arm, and can be put back where it came from. Any number of strips can wait at the camera.
+- **The arm.** It remembers four orders. It ignores a repeat of the last one until it has carried that
+  out and come back up, so a double click counts once. A strip doesn't soak on the arm, and can be put
+  back where it came from. Any number of strips can wait at the camera.
 - **Flaws.** A flaw counts a point for each percent of a bath's work that's left undone, or for each
   tenth of a second too long. A strip with flaws is passable under 50 points, and otherwise spoiled.
 - **Pay.** A perfect strip earns 50¢ and a 50¢ tip, which shrinks by 1¢ a second after a wait of 50 s.
@@ -56,7 +57,7 @@ the page changes one: a tick, an order, a stop and a refill.
 - **Baths.** Each holds at most one strip. A strip enters them in order, skips none, and never
   overtakes another.
 - **Faces.** Every strip keeps its own customer's four faces, in their order, and none is ever lost.
-  Customers keep sitting, and their strips keep dropping, whatever the arm does.
+  Customers keep sitting, and their strips keep dropping on time, whatever the arm does.
 - **Soaks.** A soak starts from zero. Each tick of the shift adds one tick to the soak of each strip
   that's lying in a bath, and to no other. Nothing else changes a soak, and the strength that it
   records is the one that its bath has for the whole stay.
@@ -68,27 +69,29 @@ the page changes one: a tick, an order, a stop and a refill.
 - **Refills.** A shift has two. One works exactly when some are left and the bath is weak and not in
   use. It brings that bath to 100%, and leaves the other baths, the strips, the drops and the arm alone.
 - **The arm** carries at most one strip, since its type has room for no more. It moves at most one step
-  in a tick, never stands still with an order to carry out, and is only ever lowered over a station.
+  in a tick, gets nearer to its next order with each one, and is only ever lowered over a station.
   It takes hold or lets go only when it's right down at the station that it was sent to.
-- **Orders.** Apart from a double click, an order is accepted exactly when fewer than four are waiting
-  and it can be carried out after them. Nothing that happens later can make it impossible. An order or
-  a stop moves nothing by itself, and the advice never names a station where there's nothing to do.
+- **Orders.** One is ignored only if it repeats the last, or the clip is still down at that station.
+  Any other is accepted exactly when fewer than four are waiting and it can be carried out after them.
+  Nothing that happens later can make it impossible. An order or a stop moves nothing by itself.
+- **Advice.** It only asks for an order that the arm will take. It never says to wait for an idle arm,
+  or for a customer or a green that isn't coming.
 - **The album** has just the delivered strips, oldest first, and they never change again. A shift is
   over exactly when it has them all.
 - **Pay.** A customer's wait grows with each tick until their strip is delivered. A flawed strip never
   pays more than a perfect one, no strip pays more for a longer wait, and only a spoiled one is free.
-- **The page.** Only its clock ticks the shift, and no note starts while it's muted. Prints that differ
-  in their number or their place on the page get different ids for their filters.
+- **The page.** Only its clock ticks the shift, and nothing that happens while it's muted makes a sound.
+  Prints that differ in their number or place on the page get different ids for their filters.
 
 ### Where the proofs stop
 
 - They count ticks, and not seconds. Turning frames into ticks, and stopping the clock, are only tested.
 - They end at the values that a view is given. No claim says what's drawn, which strip or id a view
   passes on, or which click or key makes which call.
-- They take the code's word for what a double click is, and for how long each customer sits.
-- A tick, an order and the camera's view are proved not to panic, except in `Strip.tick`, whose counts
-  are checked for overflow at run time. Elsewhere, an index or a sum that isn't proved is checked at
-  run time too, and a claim covers only the calls that return.
+- They say which orders may be ignored. That a double click always is ignored is only tested.
+- The rules for a tick, an order and the camera's view are proved not to panic, except in `Strip.tick`,
+  whose counts are checked for overflow at run time. Elsewhere, an index or a sum that isn't proved is
+  checked at run time too, and a claim covers only the calls that return.
 - The claims about the page rely on Stet's model of pages, which is experimental.
 
 ## What's only tested
@@ -102,16 +105,20 @@ the page changes one: a tick, an order, a stop and a refill.
   pause, a close-up or a hidden tab.
 - What a print looks like. test/pictures.stet has Chromium draw prints, and reads their pixels. Each of
   the eight flaws has to be recognized as itself, even at one point, to show more as it gets worse, and
-  to show beside any other. A perfect strip has to match what the camera saw, frame by frame, and no
-  two expressions may look alike. These prints are drawn alone, without the page's style sheets.
+  to show beside any other, at 24 points each. A perfect strip has to match what the camera saw, frame
+  by frame, and no two expressions may look alike. These prints are drawn alone, without the page's
+  style sheets.
 - The rest of what's drawn. Page tests play whole strips and a whole shift, and read back the timers,
   gauges, album, summary and saved records. They check that a strip has its own faces and flaws in the
   darkroom, the album and the close-up, and that no two prints in the first two share a filter or a
   gradient.
-- When each sound is due.
+- That a station is lit exactly when it would take an order, and that a shift starts with its timers
+  and advice in view, in twenty shapes of window.
+- That takings are on record from the moment that they're earned.
+- When each sound is due, and that the audio is switched on for it.
 
-Nothing checks how the sounds sound. Nor does anything check that the clock stops when the window
-loses the focus but stays in view, since no step of a page test was found that does that.
+Nothing checks how the sounds sound. That the clock stops when the window loses the focus but stays in
+view has only been tried by hand, since no step of a page test was found that does that.
 
 ## The code
 
