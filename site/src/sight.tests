@@ -1,3 +1,4 @@
+import random
 import test_tabs { BrowserTab, css, wait }
 
 import ./playing { develop, first_strip_waiting, send }
@@ -32,4 +33,38 @@ test "a strip doesn't soak on after a close-up that leaves the page on the album
   expect not tab.is_visible("The booth is on hold.")
   expect tab.attribute(css("[data-station=developer] [data-strip]"), "data-strip") == "2"
   expect developer_timer(tab) == "3.0 s Not yet"
+}
+
+fn shows_a_timer(tab: BrowserTab, height: Int) -> Bool {
+  boxes = tab.bounding_boxes(css(".station :is(.gauge, .time)"))
+  boxes.any(box => -box.height < box.y < F64(height))
+}
+
+test "however the page is scrolled or resized, time passes exactly while a timer shows" {
+  set_time_limit(120s)
+  tab = first_strip_waiting()
+  var rng = random.new(each(1..=3)), height = 800, answers = Set<Bool>()
+  for _ in 0..60 {
+    match rng.below(4) {
+      0 => {
+        height = 200 + rng.below(700)
+        tab.resize(320 + rng.below(1200), height)
+      }
+      1 => wheel(tab, F64(rng.below(2000) - 1000))
+      else => {
+        // This leaves the timers at about the window's top or bottom edge.
+        edge = rng.below(2) * height + rng.below(60) - 45
+        wheel(tab, tab.bounding_box(css("#station-rinse .gauge")).y - F64(edge))
+      }
+    }
+
+    is_in_sight = shows_a_timer(tab, height)
+    before = tab.texts(css(".countdown"))
+    wait(1s)
+    expect (tab.texts(css(".countdown")) != before) == is_in_sight
+    expect tab.is_visible("The booth is on hold.") != is_in_sight
+    _ = answers.add(is_in_sight)
+  }
+
+  expect answers.size == 2
 }
