@@ -44,6 +44,10 @@ The brief leaves the numbers and the scoring open, so these are this page's own 
   but the busy shifts need a plan.
 - **The clock** stops in a pause, in a close-up, and when you leave the window. If the browser stalls,
   a frame counts for a quarter of a second at most.
+- **On hold.** No time passes while the baths' timers, with their gauges, are scrolled wholly out of the
+  window. A notice says so, and offers "Back to the baths". No key orders or stops the arm meanwhile,
+  but P still pauses, as does leaving the window. The clock goes on once any part of a timer is back,
+  unless there's a pause or a close-up. The summary follows the last strip even on hold.
 - **What's kept.** The browser remembers your best takings and whether the sound is on. Takings count
   as soon as they're earned, even if you never finish the shift. An album lasts until you leave its
   shift or reload. An address that ends in `?crowd=7`, or any other whole number of up to 18 digits,
@@ -102,7 +106,8 @@ the page changes one: a tick, an order, a stop and a refill.
 - How many points a flaw counts, at every strength and for every time up to 26 s. The exact pay and
   stars are tested on examples.
 - That the clock keeps time at 4, 60 and 144 frames a second, slows down below that, and stops in a
-  pause, a close-up or a hidden tab.
+  pause, a close-up or a hidden tab. That it runs exactly while a timer is in sight is tested at random
+  scrolls and sizes of window.
 - What a print looks like. test/pictures.stet has Chromium draw prints, and reads their pixels. Each of
   the eight flaws has to be recognized as itself, even at one point, to show more as it gets worse, and
   to show beside any other, at 24 points each. A perfect strip has to match what the camera saw, frame
@@ -127,5 +132,6 @@ the state and the clock, art/ draws portraits and prints, and views/ has the scr
 pixels is in test/, and proofs/ has what `stet prove` saved to be quicker next time.
 
 The page uses Stet's look, icons, dialog, tooltips, shortcuts and extra/zoomable. It leaves out
-toasts, which would cover the controls during play, and tabs, since both sides of the wall have to be
-seen at once. It has no use for extra/data_table, as a strip's account is four gauges and not a table.
+toasts, which would cover the controls during play and can be dismissed, as the notice of a hold
+mustn't be. It leaves out tabs, since both sides of the wall have to be seen at once. It has no use
+for extra/data_table, as a strip's account is four gauges and not a table.

@@ -2,12 +2,14 @@ import widgets/tooltips
 
 import ./game
 import ./keys
+import ./sight
 import ./rules/shift { Shift }
 import ./views/pause { Pause }
 import ./views/album { Album }
 import ./views/close_up { CloseUp }
 import ./views/coach { Coach }
 import ./views/front { Front }
+import ./views/hold { Hold }
 import ./views/stations { Stations }
 import ./views/summary { Summary }
 import ./views/top_bar { TopBar }
@@ -31,13 +33,12 @@ view Page() {
   </main>
 }
 
-// Taking the focus also scrolls the booth into view.
 view Cabinet() {
-  // If the booth is taller than the window, it's the controls at its foot that have to be seen.
-  task show_controls { Window.scroll_into_view("coach") }
+  task watch_timers { await sight.watch_timers() }
 
-  <div class="booth" tabindex="-1" autofocus>
+  <div id="booth" class="booth" tabindex="-1" on.keydown={keys.guard_controls(event)}>
     <Front/>
     <section aria-label="Behind the wall"><Stations/><Coach/></section>
   </div>
+  if sight.are_timers_hidden { <Hold/> }
 }

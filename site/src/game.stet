@@ -2,6 +2,7 @@
 import router
 
 import ./records
+import ./sight
 import ./sound
 import ./rules/cues { cues }
 import ./rules/advice { advise }
@@ -20,7 +21,8 @@ pub var shift = Shift(:tuesday, 1)
 // This is the position in the album of the strip that's being looked at closely.
 pub var inspected: Size? = none
 
-live is_running = @screen == :booth and not @is_paused and @inspected is none
+live is_attended = @screen == :booth and not @is_paused and @inspected is none
+pub live is_running = @is_attended and not sight.are_timers_hidden
 pub live plan = @shift.plan()
 pub live album = @shift.album()
 pub live takings = pay.takings(@album)
@@ -68,7 +70,7 @@ fn tick() {
 }
 
 task pause_when_away {
-  run while @is_running
+  run while @is_attended
 
   await Window.wait_for(["blur", "visibilitychange"])
   @is_paused = true
@@ -76,7 +78,7 @@ task pause_when_away {
 
 // The last customer gets a moment to react before the summary appears.
 task end_shift {
-  run while @is_running and @shift.is_over()
+  run while @is_attended and @shift.is_over()
 
   await sleep(2s)
   finish()

@@ -23,7 +23,13 @@ pub fn press(event: KeyEvent) {
   key = @listener.press(event, @commands) else return
   match key {
     :pause => game.set_paused(not game.is_paused)
-    :send(station) => if not game.is_paused { game.order(station) }
-    :stop_arm => if not game.is_paused { game.cancel_orders() }
+    :send(station) => if game.is_running { game.order(station) }
+    :stop_arm => if game.is_running { game.cancel_orders() }
   }
+}
+
+// A station that was clicked keeps the focus when it's scrolled away, and these keys would press
+// it.
+pub fn guard_controls(event: KeyEvent) {
+  if not game.is_running and event.key is "Enter" | " " { event.prevent_default() }
 }

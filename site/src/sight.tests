@@ -35,6 +35,87 @@ test "a strip doesn't soak on after a close-up that leaves the page on the album
   expect developer_timer(tab) == "3.0 s Not yet"
 }
 
+test "a timer stands still while the wheel has it out of sight, and goes on once it's back" {
+  set_time_limit(120s)
+  tab = second_strip_soaking()
+  wheel(tab, 2000.0)
+  wait(20s)
+  expect developer_timer(tab) == "2.0 s Not yet"
+  wheel(tab, -2000.0)
+  wait(1s)
+  expect developer_timer(tab) == "3.0 s Not yet"
+}
+
+test "a pause that begins on hold, by P or by leaving the tab, outlasts scrolling back" {
+  set_time_limit(120s)
+  tab = second_strip_soaking()
+  wheel(tab, 2000.0)
+  if each(true, false) {
+    tab.press("p")
+  } else {
+    tab.hide()
+    tab.show()
+  }
+
+  tab.scroll_by(css("dialog"), 0.0, -2000.0)
+  wait(20s)
+  expect shows_a_timer(tab, 720) and developer_timer(tab) == "2.0 s Not yet"
+  tab.click("Carry on")
+  wait(1s)
+  expect developer_timer(tab) == "3.0 s Not yet"
+}
+
+test "carrying on with the timers out of sight leaves the booth on hold" {
+  tab = first_strip_waiting()
+  wheel(tab, 2000.0)
+  tab.press("p")
+  tab.click("Carry on")
+  wait(5s)
+  expect tab.texts(css(".countdown")) == ["Nell's strip drops in 30 s"]
+  expect tab.is_visible("The booth is on hold.")
+}
+
+test "no key works the arm on hold, even by a station that has the focus" {
+  (key, orders_after) = each(("2", 2), ("enter", 2), ("space", 2), ("x", 0))
+  tab = first_strip_waiting()
+  tab.press("1")
+  tab.focus("Developer")
+  wheel(tab, 2000.0)
+  tab.press(key)
+  expect tab.count(css(".order")) == 1
+  wheel(tab, -2000.0)
+  tab.press(key)
+  expect tab.count(css(".order")) == orders_after
+}
+
+test "the summary follows the last strip though the page is on the album, and the hold ends" {
+  set_time_limit(120s)
+  tab = first_strip_waiting()
+  wait(30s)
+  for _ in 0..4 { develop(tab, soaks: [1s, 1s, 1s, 1s]) }
+  wheel(tab, 2000.0)
+  expect not shows_a_timer(tab, 800)
+  wait(1s)
+  expect tab.is_visible("Work it again") and not tab.is_visible("The booth is on hold.")
+
+  tab.click("Work it again")
+  wait(6s)
+  expect tab.texts(css(".count")) == ["1 waiting", "0 done"]
+}
+
+test "the notice is small and in view, and its button brings back the booth and the keys" {
+  (width, height) = each((360, 585), (667, 340), (1280, 720), (500, 130))
+  tab = first_strip_waiting()
+  tab.resize(width, height)
+  wheel(tab, 2000.0)
+  box = tab.bounding_box(css(".hold"))
+  expect 0.0 <= box.x <= F64(width) - box.width and 0.0 <= box.y <= 60.0 - box.height
+  tab.click("Back to the baths")
+  tab.press("1")
+  wait(1s)
+  expect shows_a_timer(tab, height) and tab.count(css(".clip [data-strip]")) == 1
+}
+
 fn shows_a_timer(tab: BrowserTab, height: Int) -> Bool {
   boxes = tab.bounding_boxes(css(".station :is(.gauge, .time)"))
   boxes.any(box => -box.height < box.y < F64(height))

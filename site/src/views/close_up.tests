@@ -39,6 +39,9 @@ test "a close-up accounts for each bath, turns to the next strip and saves that 
 test "the shift waits while a strip is being looked at" {
   set_time_limit(120s)
   tab = first_strip_waiting()
+
+  // The timers stay in sight in a window this tall, so only the close-up can stop the clock.
+  tab.resize(1280, 1600)
   develop(tab, soaks: [1s, 1s, 1s, 1s])
   tab.click("Look at Pearl's strip")
   wait(1m)

@@ -7,6 +7,7 @@ import /site/src/keys
 
 pub view Pause() {
   <dialog.Dialog
+    class="pause"
     aria-label="Tea break"
     on.close={game.set_paused(false)}
     on.keydown={keys.press(event)}
