@@ -1,5 +1,8 @@
 // What a shift looks like in windows of different shapes.
+import random
 import test_tabs { BoundingBox, BrowserTab, css, open_tab, wait }
+
+import ./playing { send }
 
 with test_tabs
 
@@ -37,4 +40,78 @@ test "a small window shows the whole game, while one strip drips and another wai
   expect tab.texts(css(".count")) == ["1 waiting", "0 done"]
   parts = vital_parts + [".arm", ".clip [data-strip]", ".drop"]
   expect parts_out_of_view(tab, parts, width, height) == []
+}
+
+fn expect_tidy(tab: BrowserTab, width: Int, height: Int) {
+  expect parts_out_of_view(tab, vital_parts, width, height) == []
+
+  // The booth hides whatever spills out of it.
+  booth = tab.bounding_box(css(".booth"))
+  parts = (vital_parts + [".taken", ".queue", ".latest p"]).join(", ")
+  expect tab.bounding_boxes(css(".booth :is({parts})")).all(box => is_inside(box, booth))
+  expect is_inside(tab.bounding_box(css(".latest p")), tab.bounding_box(css(".latest")))
+  expect not tab.overflows_horizontally(css("html, .booth, :is({parts}):not(.gauge, .cubicle)"))
+
+  boxes = tab.bounding_boxes(css(parts)).map(without_edges)
+  for i, box in boxes {
+    expect boxes[..i].first_where(other => other.overlaps(box)) is none
+  }
+
+  // A line of 12-pixel text is at least 13 high. Wide windows have always had some that's smaller.
+  if width < 960 or height < 620 {
+    expect tab.bounding_boxes(css(".countdown b, .time span")).all(box => box.height >= 13.0)
+  }
+
+  expect tab.bounding_box(css(".cubicle")).height >= 64.0
+  expect tab.bounding_box(css(".scene")).width >= 330.0
+}
+
+fn without_edges(box: BoundingBox) -> BoundingBox {
+  BoundingBox { x: box.x + 0.5, y: box.y + 0.5, width: box.width - 1.0, height: box.height - 1.0 }
+}
+
+// These are the least sizes, and both sides of each one at which the layout changes.
+const widths = [360, 639, 640, 667, 959, 960, 1024, 1056, 2000]
+const heights = [340, 527, 528, 585, 619, 620, 640, 799, 800, 911, 912]
+
+fn expect_tidy_in_any_window(tab: BrowserTab) {
+  var rng = random.new(1)
+  sizes = widths.flat_map(width => heights.map(height => (width, height)))
+    + List.filled_by(40, _ => (360 + rng.below(1100), 340 + rng.below(700)))
+  for (width, height) in sizes {
+    if width < 667 and height < 585 { continue }
+    tab.resize(width, height)
+    expect_tidy(tab, width, height)
+  }
+}
+
+test "in any window that's big enough, a shift starts with all its parts in view and apart" {
+  set_time_limit(5m)
+  tab = open_tab("/?crowd=1")
+  tab.click("Start New Year's Eve")
+  expect_tidy_in_any_window(tab)
+}
+
+test "they stay so with a remark, four refills, a timer and the longest advice" {
+  set_time_limit(5m)
+  tab = open_tab("/?crowd=1")
+  tab.set_frame_rate(4)
+  tab.click("Start New Year's Eve")
+  wait(10s)
+  for _ in 0..3 {
+    send(tab, "Camera", 3s)
+    send(tab, "Developer", 2s)
+    for from in 2..=5 {
+      for key in [from, from + 1] { tab.press("{key}") }
+      wait(2500ms)
+    }
+  }
+
+  send(tab, "Camera", 3s)
+  send(tab, "Developer", 2s)
+  for key in ["2", "3"] { tab.press(key) }
+  wait(5s)
+  expect tab.count(css(".foot button")) == 4
+  expect tab.has_text(css(".coach p"), "too weak") and tab.count(css(".reaction")) == 1
+  expect_tidy_in_any_window(tab)
 }
