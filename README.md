@@ -48,6 +48,9 @@ The brief leaves the numbers and the scoring open, so these are this page's own 
   window. A notice says so, and offers "Back to the baths". No key orders or stops the arm meanwhile,
   but P still pauses, as does leaving the window. The clock goes on once any part of a timer is back,
   unless there's a pause or a close-up. The summary follows the last strip even on hold.
+- **Small windows.** One that's at least 360 by 585, or 667 by 340, shows the customer and their
+  countdown, the arm, the stations, the advice, Stop arm, the takings and Pause without scrolling. The
+  sign, the titles and the waiting line may go to make room. A smaller one starts at the controls.
 - **What's kept.** The browser remembers your best takings and whether the sound is on. Takings count
   as soon as they're earned, even if you never finish the shift. An album lasts until you leave its
   shift or reload. An address that ends in `?crowd=7`, or any other whole number of up to 18 digits,
@@ -119,6 +122,8 @@ the page changes one: a tick, an order, a stop and a refill.
   gradient.
 - That a station is lit exactly when it would take an order, and that a shift starts with its timers
   and advice in view, in twenty shapes of window.
+- That the parts of a shift are in view and don't overlap, in over a hundred shapes of window. That's
+  with the browser's usual size of text, and the fonts of the machine that runs the tests.
 - That takings are on record from the moment that they're earned.
 - When each sound is due, and that the audio is switched on for it.
 

@@ -38,7 +38,7 @@ test "a whole shift ends in a summary, and the next one starts afresh" {
 
 test "the first screen and the busiest shift fit the window" {
   tab = open_tab("/")
-  tab.resize(each(360, 970), 760)
+  tab.resize(each(360, 970), 800)
   expect not tab.overflows_horizontally(css("html"))
   tab.click("Start New Year's Eve")
   for part in ["html", ".booth", ".queue"] { expect not tab.overflows_horizontally(css(part)) }

@@ -43,7 +43,7 @@ test "a small window shows the whole game, while one strip drips and another wai
 }
 
 fn expect_tidy(tab: BrowserTab, width: Int, height: Int) {
-  expect parts_out_of_view(tab, vital_parts, width, height) == []
+  expect parts_out_of_view(tab, [vital_parts.join(", ")], width, height) == []
 
   // The booth hides whatever spills out of it.
   booth = tab.bounding_box(css(".booth"))

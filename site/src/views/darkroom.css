@@ -19,6 +19,11 @@ svg {
 .drop-rinse { fill: var(--rinse) }
 .drop-fixer { fill: var(--fixer) }
 
+/* In a small picture, the drops are drawn larger, so that they can still be counted. */
+@container (width < 34rem) {
+  .drops { scale: 1.6; transform-origin: 0 171px }
+}
+
 .leaving { translate: 0 200px }
 
 @media (prefers-reduced-motion: no-preference) {

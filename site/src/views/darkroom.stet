@@ -92,11 +92,13 @@ view Carriage() {
     <g class="clip" transform="translate(0 {carried_y + @reach})">
       if game.shift.booth.carried() is some(strip) {
         <Paper strip={strip}/>
-        <Drops
-          count={game.shift.booth.drops()}
-          from={strip.station}
-          are_falling={game.shift.arm.is_resting()}
-        />
+        <g class="drops">
+          <Drops
+            count={game.shift.booth.drops()}
+            from={strip.station}
+            are_falling={game.shift.arm.is_resting()}
+          />
+        </g>
       }
       <path class="brass" d="M-7-12H7L17-2V5H-17V-2Z"/>
     </g>

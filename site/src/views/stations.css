@@ -104,9 +104,33 @@ kbd { margin-right: 0.4em; vertical-align: 0.1em }
 
 @container (width < 46rem) {
   kbd { display: none }
-  .name { font: 700 clamp(0.62rem, 2.9cqw, 0.9rem) var(--font-sans) }
-  .readout { grid-template-rows: 10px 2.8em 3.6em; padding-inline: 3px; font-size: 0.7rem }
-  .time { white-space: normal; line-height: 1.2 }
-  .time b, .count b { display: block }
-  .foot { align-content: start; height: 3rem; font-size: 0.7rem }
+  .name { font: 700 clamp(0.75rem, 2.9cqw, 0.9rem) var(--font-sans) }
+  .readout { grid-template-rows: 10px 2.8em 3.6em; padding-inline: 3px; font-size: var(--small-text, 0.7rem) }
+  .time { white-space: normal; line-height: 1.2; text-wrap: balance }
+  .time b, .count b { display: block; white-space: nowrap }
+  .foot { align-content: start; height: 3rem; font-size: var(--small-text, 0.7rem) }
+}
+
+@container (width < 40rem) {
+  .foot { flex-flow: column; justify-content: start }
+}
+
+@container (width < 25rem) {
+  .name, .job, .time b { letter-spacing: -0.04em }
+  .readout { padding-inline: 2px }
+  .job { margin-inline: -1px }
+  .refills { padding-inline: 0.4rem }
+}
+
+@media (height < 38.75rem), (width < 40rem) and (height < 50rem) {
+  .name { padding: 0; line-height: 1.5rem }
+
+  @container (width < 46rem) {
+    .readout { grid-template-rows: 10px 1.9rem 1.9rem; padding-bottom: 3px }
+    .foot { height: 2.6rem; line-height: 1.25 }
+  }
+}
+
+@media (width >= 40rem) and (height < 38.75rem) {
+  .stations { grid-area: stations; background: var(--panel) }
 }

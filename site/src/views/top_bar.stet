@@ -6,9 +6,9 @@ import /site/src/sound
 import /site/src/rules/pay { dollars }
 
 pub view TopBar() {
-  <header>
+  <header class.playing={game.screen == :booth}>
     <h1>"Inside the Photo Booth"</h1>
-    <p class="wide-only">{game.shift.rota.title}</p>
+    <p class="rota wide-only">{game.shift.rota.title}</p>
     <p class="takings"><span class="wide-only">"Takings "</span><b>{dollars(game.takings)}</b></p>
     <button
       class="ghost icon"
