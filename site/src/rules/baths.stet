@@ -1,5 +1,6 @@
 // The four baths, and how long a strip may stay in each. The dryer counts as a bath, whose
 // strength is its heat. All times in the rules are in ticks, which are tenths of a second.
+import json { Json }
 
 pub const ticks_per_second = 10
 
@@ -21,6 +22,9 @@ pub fn weakened(strength: Strength, loss: Size) -> Strength { max(strength - los
 
 // One strip's stay in one bath.
 pub data Soak { key bath: Bath, ticks: Size = 0, strength: Strength = full_strength }
+
+Bath is Json
+Soak is Json
 
 // A weak bath works more slowly, but paper lasts no longer in it. So its safe span starts later
 // and ends at the same time, and a very weak bath has no safe span at all.

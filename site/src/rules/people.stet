@@ -1,4 +1,5 @@
 // The customers, and the faces that they pull.
+import json { Json }
 import random { Rng }
 
 pub type Hair = crop | bob | curls | beehive | long | quiff | bald | bunches
@@ -36,13 +37,24 @@ pub table Expression | title: Str {
   smile              | "a polite smile"
 }
 
-// `tilt` is how far the head leans, in degrees.
-pub data Face { expression: Expression = :smile, tilt: Int = 0 }
+// How far a head leans, in degrees.
+pub type Tilt = Int where -12 <= it <= 12
+
+pub data Face { expression: Expression = :smile, tilt: Tilt = 0 }
 
 pub const faces_per_strip = 4
 
 // One customer's visit, with the faces in the order that the flash catches them.
 pub data Sitting { person: Person, faces: [Face; faces_per_strip] }
+
+Hair is Json
+Extra is Json
+Hat is Json
+Outfit is Json
+Person is Json
+Expression is Json
+Face is Json
+Sitting is Json
 
 const names: List<Text> = [
   "Mabel", "Otis", "Dolores", "Kofi", "Pearl", "Hiro", "Agnes", "Rufus", "Imelda", "Sunil", "Bea",

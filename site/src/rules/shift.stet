@@ -1,4 +1,6 @@
 // A shift in the booth: the customers sit one after another, whatever the arm is doing.
+import json { Json }
+
 import ./arm { Arm, full_depth, place_of }
 import ./baths { Bath }
 import ./booth { Booth, Refusal, differ_only_in_strengths }
@@ -12,6 +14,8 @@ pub table Rota | title: Str       | customers: Size | gap: Int {
   fair         | "Saturday Fair"  | 7               | 220
   new_year     | "New Year's Eve" | 10              | 160
 }
+
+Rota is Json
 
 // The first customer is quick, so that there's soon something to do.
 const first_sitting_ticks = 50

@@ -1,4 +1,6 @@
 // A strip of paper, and the stations that it passes on its way through the booth.
+import json { Json }
+
 import ./baths { Bath, Soak, Strength }
 import ./look { Look, flaws_of }
 import ./people { Sitting }
@@ -33,6 +35,9 @@ pub type Strip {
   // It has been in each bath up to where it is, once and in order.
   claim @soaks.size == min(Int(@station), 4)
   claim every i in 0..@soaks.size { Int(@soaks[i].bath) == i }
+
+Station is Json
+pub Strip is Json
 
 pub fn Strip.new(number: Int, sitting: Sitting) -> Strip { Strip { number, sitting } }
 
