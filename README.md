@@ -52,9 +52,13 @@ The brief leaves the numbers and the scoring open, so these are this page's own 
   countdown, the arm, the stations, the advice, Stop arm, the takings and Pause without scrolling. The
   sign, the titles and the waiting line may go to make room. A smaller one starts at the controls.
 - **What's kept.** The browser remembers your best takings and whether the sound is on. Takings count
-  as soon as they're earned, even if you never finish the shift. An album lasts until you leave its
-  shift or reload. An address that ends in `?crowd=7`, or any other whole number of up to 18 digits,
-  always brings the same customers.
+  as soon as they're earned, even if you never finish the shift. A reload doesn't resume one. An
+  address that ends in `?crowd=7`, or any other whole number of up to 18 digits, always brings the same
+  customers.
+- **Kept albums.** The browser keeps the latest album of each kind of shift, which "See the album" opens
+  from the first screen. Each delivery saves that shift's whole album in place of the kept one, so of
+  two tabs, the last to deliver wins. An album that you're looking at stays as it is until you go back.
+  One that can't be read counts as none. If the browser won't store it, the page says so and plays on.
 
 ## What's proved
 
@@ -85,10 +89,14 @@ the page changes one: a tick, an order, a stop and a refill.
   or for a customer or a green that isn't coming.
 - **The album** has just the delivered strips, oldest first, and they never change again. A shift is
   over exactly when it has them all.
+- **Kept albums.** The album that's made for keeping has all of a shift's delivered strips, in order,
+  and there's none before the first. Its saved text reads back with the same faces, soaks and waits,
+  which are all that a strip's look and pay depend on. Storing it and fetching it are only tested.
 - **Pay.** A customer's wait grows with each tick until their strip is delivered. A flawed strip never
   pays more than a perfect one, no strip pays more for a longer wait, and only a spoiled one is free.
-- **The page.** Only its clock ticks the shift, and nothing that happens while it's muted makes a sound.
-  Prints that differ in their number or place on the page get different ids for their filters.
+- **The page.** Only its clock ticks the shift or asks for an album to be kept, and nothing that happens
+  while it's muted makes a sound. Prints that differ in their number or place on the page get different
+  ids for their filters.
 
 ### Where the proofs stop
 
@@ -125,6 +133,8 @@ the page changes one: a tick, an order, a stop and a refill.
 - That the parts of a shift are in view and don't overlap, in over a hundred shapes of window. That's
   with the browser's usual size of text, and the fonts of the machine that runs the tests.
 - That takings are on record from the moment that they're earned.
+- That each kind of shift keeps its last album, through random shifts and reloads, two tabs, damaged
+  text and full storage, and that a kept strip has the close-up and the file that it had in play.
 - When each sound is due, and that the audio is switched on for it.
 
 Nothing checks how the sounds sound. That the clock stops when the window loses the focus but stays in
@@ -133,8 +143,12 @@ view has only been tried by hand, since no step of a page test was found that do
 ## The code
 
 The page is in site/src. rules/ has the rules and their claims, with no vars or views. game.stet has
-the state and the clock, art/ draws portraits and prints, and views/ has the screens. The check of
-pixels is in test/, and proofs/ has what `stet prove` saved to be quicker next time.
+the state and the clock, sight.stet watches the timers, and records.stet and albums.stet use the
+browser's storage. art/ draws portraits and prints, and views/ has the screens. The check of pixels is
+in test/, and proofs/ has what `stet prove` saved to be quicker next time.
+
+A kept strip's look and pay are worked out afresh from its soaks and wait. So a change to the safe
+spans or the prices would change kept albums too, unless it gives them a new version.
 
 The page uses Stet's look, icons, dialog, tooltips, shortcuts and extra/zoomable. It leaves out
 toasts, which would cover the controls during play and can be dismissed, as the notice of a hold

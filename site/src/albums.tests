@@ -1,5 +1,5 @@
 import random
-import test_tabs { BrowserTab, css, in_row, wait }
+import test_tabs { BrowserTab, css, open_blank_tab, open_tab, wait }
 
 import ./playing { develop, first_strip_waiting }
 import ./rules/shift { Rota }
@@ -44,11 +44,15 @@ fn album_on_show(tab: BrowserTab) -> List<Text> {
   )
 }
 
+fn offer(rota: Rota) -> Text {
+  css("[aria-label=\"{rota.title}\"] button", text: "See the album")
+}
+
 // Opens a shift's album from the first screen and comes back, or returns none if it offers none.
 fn kept_album(tab: BrowserTab, rota: Rota) -> List<Text>? {
-  offer = in_row(rota.title, "See the album")
-  if tab.count(offer) == 0 { return none }
-  tab.click(offer)
+  if tab.count(offer(rota)) == 0 { return none }
+  tab.click(offer(rota))
+  expect tab.is_visible("Album of {rota.title}")
   strips = album_on_show(tab)
   tab.click("Back to the shifts")
   strips
@@ -71,7 +75,7 @@ test "however shifts are left, each kind keeps the last album that had a strip i
 
     match rng.below(3) {
       0 => tab.reload()
-      1 => for button in ["Pause", "End the shift now", "Choose a shift"] { tab.click(button) }
+      1 => leave_shift(tab)
       else => {
         for button in ["Pause", "End the shift now", "Work it again"] { tab.click(button) }
         tab.reload()
@@ -80,4 +84,116 @@ test "however shifts are left, each kind keeps the last album that had a strip i
 
     for kind in Rota.all { expect kept_album(tab, kind) == latest.get(kind) }
   }
+}
+
+fn leave_shift(tab: BrowserTab) {
+  for button in ["Pause", "End the shift now", "Choose a shift"] { tab.click(button) }
+}
+
+// Starts a shift from the first screen, delivers one strip and comes back.
+fn deliver_one(tab: BrowserTab, rota: Rota, soaks: [Duration]) {
+  tab.click("Start {rota.title}")
+  wait(5150ms)
+  develop(tab, soaks: soaks)
+  leave_shift(tab)
+}
+
+test "only a delivery in the same kind of shift replaces an album, even if it's spoiled" {
+  set_time_limit(120s)
+  tab = first_strip_waiting()
+  develop(tab)
+  develop(tab, soaks: [12s, 5s, 9s, 8s])
+  both = album_on_show(tab)
+  tab.reload()
+  tab.click("Start Quiet Tuesday")
+  leave_shift(tab)
+  expect both.size == 2 and kept_album(tab, :tuesday) == both
+
+  deliver_one(tab, :fair, [7s, 5s, 9s, 8s])
+  expect kept_album(tab, :tuesday) == both and kept_album(tab, :fair)?.size == 1
+
+  deliver_one(tab, :tuesday, [1s, 1s, 1s, 1s])
+  expect tab.texts(css(".best")) == ["Best $1.42 ☆☆☆", "Best $1.00 ☆☆☆", "No takings yet"]
+  tab.click(offer(:tuesday))
+  expect tab.texts(css(".caption")) == ["Fogged $0.00"] and tab.count(css(".album li")) == 1
+}
+
+test "of two tabs on the same kind of shift, the last to deliver has its whole album kept" {
+  set_time_limit(120s)
+  first = first_strip_waiting(crowd: 1)
+  second = first_strip_waiting(crowd: 2)
+  onlooker = open_tab("/")
+  for tab in [first, second, first] {
+    develop(tab, soaks: [1s, 1s, 1s, 1s])
+    expect kept_album(onlooker, :tuesday) == album_on_show(tab)
+  }
+
+  leave_shift(second)
+  second.reload()
+  expect album_on_show(first).size == 2 and kept_album(second, :tuesday) == album_on_show(first)
+}
+
+// One perfect strip, written out so that albums that people have kept go on being read.
+fn saved_album(rota: Rota) -> Text {
+  `{"rota":"`
+    + rota.name
+    + `","strips":[{"number":1,"station":"slot","age":600,`
+    + `"sitting":{"person":{"name":"Otis"},"faces":[{"expression":"wink"},{"expression":"gasp"},`
+    + `{"expression":"kiss"},{"expression":"grin"}]},"soaks":[{"bath":"developer","ticks":70},`
+    + `{"bath":"rinse","ticks":50},{"bath":"fixer","ticks":90},{"bath":"dryer","ticks":80}]}]}`
+}
+
+fn tab_with_albums() -> BrowserTab {
+  tab = open_blank_tab()
+  tab.store(:local, "is_muted", "true")
+  tab.store(:local, "records", `{"best_cents":{"tuesday":30,"fair":420}}`)
+  for rota in [Rota.tuesday, :fair] { tab.store(:local, "album/{rota.name}", saved_album(rota)) }
+  tab.visit("/?crowd=1")
+  tab
+}
+
+test "an album that can't be read counts as none, and takes nothing else with it" {
+  tab = tab_with_albums()
+  good = saved_album(:tuesday)
+  nonsense: List<Text> = ["?", "", "null", `{}`, "[1]", good[..100], saved_album(:fair)]
+  tab.store(:local, "album/tuesday", each(nonsense))
+  tab.reload()
+  expect kept_album(tab, :tuesday) is none and kept_album(tab, :fair)?.size == 1
+  expect tab.texts(css(".best")) == ["Best $0.30 ☆☆☆", "Best $4.20 ★★☆", "No takings yet"]
+}
+
+test "looking at an album starts no shift and changes no record, though it paid more" {
+  tab = tab_with_albums()
+  before = tab.stored_keys(:local).map(key => tab.stored(:local, key))
+  tab.click(offer(:tuesday))
+  wait(1m)
+  expect album_on_show(tab)
+    == ["Perfect strip of Otis: a wink, a gasp, a kiss, a grin, Perfect $0.90"]
+  expect tab.count(css(".booth")) == 0
+  tab.click("Back to the shifts")
+  expect tab.stored_keys(:local).map(key => tab.stored(:local, key)) == before
+}
+
+test "an album stays on show, with its close-up, if another tab takes it away" {
+  tab = tab_with_albums()
+  tab.click(offer(:tuesday))
+  tab.click("Look at Otis's strip")
+  tab.store(:local, "album/tuesday", none)
+  expect tab.texts(css("dialog h2")) == ["Otis: Perfect"]
+  for button in ["Close", "Back to the shifts"] { tab.click(button) }
+  expect kept_album(tab, :tuesday) is none
+}
+
+test "the game plays if the browser won't store its album, and the old one is still there" {
+  set_time_limit(120s)
+  tab = tab_with_albums()
+  tab.set_frame_rate(10)
+  tab.set_storage_full(true)
+  before = kept_album(tab, :tuesday)
+  tab.click("Start Quiet Tuesday")
+  wait(5150ms)
+  for _ in 0..2 { develop(tab) }
+  expect tab.texts(css(".caption")) == ["Perfect $1.00", "Perfect $0.90"]
+  tab.reload()
+  expect before is not none and kept_album(tab, :tuesday) == before
 }

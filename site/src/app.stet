@@ -1,11 +1,12 @@
 import widgets/tooltips
 
+import ./albums
 import ./game
 import ./keys
 import ./sight
 import ./rules/shift { Shift }
 import ./views/pause { Pause }
-import ./views/album { Album }
+import ./views/album { Album, Keepsake }
 import ./views/close_up { CloseUp }
 import ./views/coach { Coach }
 import ./views/front { Front }
@@ -18,14 +19,19 @@ import ./views/welcome { Welcome }
 // Only the clock lets time pass, so no click or key can cost a strip a tick.
 claim never uses Shift.tick except [game.keep_time]
 
+// Only the clock replaces a kept album, so no click or key can lose one.
+claim never uses albums.keep except [game.keep_time]
+
 view Page() {
   <main class="dark" on.keydown={keys.press(event)}>
-    if game.screen == :welcome {
-      <Welcome/>
-    } else {
-      <TopBar/>
-      if game.screen == :booth { <Cabinet/> } else { <Summary/> }
-      <Album/>
+    match game.screen {
+      :welcome => <Welcome/>
+      :kept(album) => <Keepsake album={album}/>
+      :booth | :summary => {
+        <TopBar/>
+        if game.screen == :booth { <Cabinet/> } else { <Summary/> }
+        <Album rota={game.shift.rota} strips={game.album} places={game.shift.sittings.size}/>
+      }
     }
     if game.is_paused { <Pause/> }
     if game.inspected is some(index) { <CloseUp index={index}/> }

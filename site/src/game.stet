@@ -1,6 +1,7 @@
 // The shift that's being played, and the clock that drives it.
 import router
 
+import ./albums
 import ./records
 import ./sight
 import ./sound
@@ -8,23 +9,25 @@ import ./rules/cues { cues }
 import ./rules/advice { advise }
 import ./rules/booth { Refusal }
 import ./rules/baths { Bath, ticks_per_second }
+import ./rules/kept { KeptAlbum }
 import ./rules/pay
 import ./rules/shift { Rota, Shift }
 import ./rules/strip { Station }
 
-pub type Screen = welcome | booth | summary
+pub type Screen = welcome | booth | summary | kept(KeptAlbum)
 
 pub var screen = Screen.welcome
 pub var is_paused = false
 pub var shift = Shift(:tuesday, 1)
 
-// This is the position in the album of the strip that's being looked at closely.
+// This is the position in `album_on_show` of the strip that's being looked at closely.
 pub var inspected: Size? = none
 
 live is_attended = @screen == :booth and not @is_paused and @inspected is none
 pub live is_running = @is_attended and not sight.are_timers_hidden
 pub live plan = @shift.plan()
 pub live album = @shift.album()
+pub live album_on_show = if @screen is :kept(kept) { kept.strips } else { @album }
 pub live takings = pay.takings(@album)
 pub live advice = advise(@shift)
 
@@ -66,6 +69,7 @@ fn tick() {
 
   before = @shift
   @shift.tick()
+  if @shift.album().size > before.album().size { albums.keep(@shift) }
   for cue in cues(before, @shift) { sound.play(cue) }
 }
 
@@ -101,6 +105,8 @@ pub fn finish() {
   @is_paused = false
   @screen = :summary
 }
+
+pub fn open_album(kept: KeptAlbum) { @screen = :kept(kept) }
 
 pub fn leave() { @screen = :welcome }
 

@@ -2,12 +2,12 @@
 import test_tabs { BrowserTab, open_blank_tab, wait }
 
 // Starts a quiet shift, and waits until the first strip has just left the camera.
-pub fn first_strip_waiting() -> BrowserTab {
+pub fn first_strip_waiting(crowd: Int = 1) -> BrowserTab {
   tab = open_blank_tab()
 
   // Sound would move the test to a real browser, which is slower.
   tab.store(:local, "is_muted", "true")
-  tab.visit("/?crowd=1")
+  tab.visit("/?crowd={crowd}")
   tab.set_frame_rate(10)
   tab.click("Start Quiet Tuesday")
   wait(5150ms)

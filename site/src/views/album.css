@@ -1,3 +1,5 @@
+.keepsake { padding-top: 1.2rem }
+
 .album {
   margin-top: 1.2rem;
   padding: 1.2rem 1.2rem 1.6rem;
@@ -23,9 +25,9 @@ ol {
 
 li { margin: 0 }
 
-button { display: block; width: 100%; padding: 0; background: none; cursor: zoom-in; transition: translate 0.15s }
-button:hover { translate: 0 -4px }
-button:focus-visible { outline: 3px solid #6d2420; outline-offset: 5px }
+li button { display: block; width: 100%; padding: 0; background: none; cursor: zoom-in; transition: translate 0.15s }
+li button:hover { translate: 0 -4px }
+li button:focus-visible { outline: 3px solid #6d2420; outline-offset: 5px }
 
 .mount {
   display: grid;

@@ -1,19 +1,33 @@
-// The shift's finished strips, with an empty mount for each one that's still to come.
+// A shift's finished strips, with an empty mount for each one that's still to come.
+import icons { Icon }
+
 import /site/src/art/print { PrintPicture, print_id }
 import /site/src/game
+import /site/src/rules/kept { KeptAlbum }
 import /site/src/rules/pay { dollars, pay_for }
+import /site/src/rules/shift { Rota }
 import /site/src/rules/strip { Strip }
 
-pub view Album() {
+// The screen for an album from an earlier shift.
+pub view Keepsake(album: KeptAlbum) {
+  <div class="keepsake">
+    <button autofocus on.click={game.leave()}>
+      <Icon name={icons.chevron_left}/>"Back to the shifts"
+    </button>
+    <Album rota={album.rota} strips={album.strips} places={album.strips.size}/>
+  </div>
+}
+
+pub view Album(rota: Rota, strips: [Strip], places: Size) {
   <section class="album" aria-labelledby="album-title">
-    <h2 id="album-title">"Album of {game.shift.rota.title}"</h2>
-    if game.album.is_empty() {
+    <h2 id="album-title">"Album of {rota.title}"</h2>
+    if strips.is_empty() {
       <p>"Each strip that you deliver is pasted in here."</p>
     } else {
       <p>"Pick a strip to see how it was developed, or to save it."</p>
     }
-    <ol style.max-width="{9 * game.shift.sittings.size}rem">
-      for i, strip in game.album {
+    <ol style.max-width="{9 * places}rem">
+      for i, strip in strips {
         <li>
           <button
             class="plain"
@@ -24,7 +38,7 @@ pub view Album() {
           </button>
         </li>
       }
-      for i in game.album.size..game.shift.sittings.size {
+      for i in strips.size..places {
         <li class="mount" aria-hidden="true">{i + 1}</li>
       }
     </ol>

@@ -14,7 +14,7 @@ import /site/src/rules/strip { Strip }
 import /site/src/words { remark, safe_span }
 
 pub view CloseUp(index: Size) {
-  strip = game.album.get(index) else return
+  strip = game.album_on_show.get(index) else return
   name = strip.sitting.person.name
 
   <dialog.Dialog class="close-up" aria-label="{name}'s strip" on.close={game.inspect(none)}>
@@ -24,7 +24,7 @@ pub view CloseUp(index: Size) {
           label="The strip"
           fills={true}
           index={index}
-          count={game.album.size}
+          count={game.album_on_show.size}
           on.swipe={game.inspect(value)}
         >
           <div class="sheet">
@@ -50,7 +50,7 @@ pub view CloseUp(index: Size) {
       <button
         class="icon"
         aria-label="Next strip"
-        disabled={index + 1 == game.album.size}
+        disabled={index + 1 == game.album_on_show.size}
         on.click={game.inspect(index + 1)}
       >
         <Icon name={icons.chevron_right}/>

@@ -24,6 +24,10 @@ li b, li::marker { color: var(--cream); font-weight: 700 }
 
 .rotas { display: grid; grid-template-columns: repeat(auto-fit, minmax(8rem, 1fr)); gap: 0.7rem }
 
+/* Tickets in a row are equally tall, whichever of them has an album below it. */
+.offer { display: grid; grid-row: span 2; grid-template-rows: subgrid }
+.rotas:not(:has(.ticket + button)) .offer { grid-row: auto }
+
 .ticket {
   display: grid;
   grid-template: 1fr repeat(3, auto) / 1fr;
@@ -78,4 +82,5 @@ figcaption { margin-top: 0.6rem; color: var(--dim); font: italic clamp(0.8rem, 1
   .lead { font-size: 1rem }
   ol { font-size: 0.9rem }
   .rotas { grid-template-columns: 1fr }
+  .offer { grid-row: auto; grid-template-rows: none; gap: 0.3rem }
 }

@@ -1,4 +1,5 @@
 // The first screen, which explains the job and offers the shifts.
+import /site/src/albums
 import /site/src/art/print { PrintPicture, print_id }
 import /site/src/game
 import /site/src/records
@@ -32,9 +33,18 @@ pub view Welcome() {
         </li>
       </ol>
       <div class="rotas" role="group" aria-label="Start a shift">
-        for rota in Rota.all { <Ticket rota={rota}/> }
+        for rota in Rota.all { <Offer rota={rota}/> }
       </div>
     </div>
+  </div>
+}
+
+view Offer(rota: Rota) {
+  <div class="offer" role="group" aria-label={rota.title}>
+    <Ticket rota={rota}/>
+    if albums.latest(rota) is some(album) {
+      <button on.click={game.open_album(album)}>"See the album"</button>
+    }
   </div>
 }
 
