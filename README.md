@@ -40,8 +40,8 @@ The brief leaves the numbers and the scoring open, so these are this page's own 
   tenth of a second too long. A strip with flaws is passable under 50 points, and otherwise spoiled.
 - **Pay.** A perfect strip earns 50¢ and a 50¢ tip, which shrinks by 1¢ a second after a wait of 50 s.
   A passable one earns half, and a spoiled one nothing. Stars come at 40%, 60% and 80% of $1 a head.
-- **Advice.** The line under the controls doesn't look ahead. It's enough for a perfect Quiet Tuesday,
-  but the busy shifts need a plan.
+- **Advice.** The line under the controls doesn't look ahead. It gives a perfect Quiet Tuesday only to
+  a player who follows it within a second. A slower one needs luck, and the busy shifts need a plan.
 - **The clock** stops in a pause, in a close-up, and when you leave the window. If the browser stalls,
   a frame counts for a quarter of a second at most.
 - **On hold.** No time passes while the baths' timers, with their gauges, are scrolled wholly out of the

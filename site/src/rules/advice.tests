@@ -33,8 +33,8 @@ test "a strip that's lifted too soon, or with nowhere to go, should be put back"
   ]) == :make_room(:developer)
 }
 
-test "following the advice, even half a second late, makes a quiet shift perfect" {
-  ticks_per_look = each(1, 5)
+test "following the advice, even a second late, makes a quiet shift perfect" {
+  ticks_per_look = each(1..=10)
   var shift = Shift(:tuesday, 1)
   while not shift.is_over() {
     if shift.arm.orders.is_empty() and advise(shift).station() is some(to) { shift.order(to) }
