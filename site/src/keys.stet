@@ -28,8 +28,7 @@ pub fn press(event: KeyEvent) {
   }
 }
 
-// A station that was clicked keeps the focus when it's scrolled away, and these keys would press
-// it.
+// A clicked station keeps the focus when it's scrolled away, and these keys would press it.
 pub fn guard_controls(event: KeyEvent) {
   if not game.is_running and event.key is "Enter" | " " { event.prevent_default() }
 }
