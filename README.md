@@ -17,29 +17,61 @@ It's written in Stet, whose pages are experimental. It has only been tried in Ch
     stet prove             # proves the claims
     stet release           # writes the site to site/dist
 
+## A question for the owner
+
+**What should a very late, perfect Express pay?** A flawed strip must never pay more than a perfect one
+on the same paper. But a prompt, passable Express pays 40¢, and a perfect one with no tip left would pay
+30¢. The page keeps the "never", so a perfect Express's tip stops shrinking at 10¢. That matters only
+from a wait of 86 s on. If the rule was meant only for equal waits, take `least_tip` out of
+rules/pay.stet, and narrow the claims there to match.
+
 ## The rules
 
-The brief leaves the numbers and the scoring open, so these are this page's own choices.
+The papers' numbers are the owner's. The brief leaves the rest open, so they're this page's own choices.
+The times in the baths are the safe spans when they're fresh.
 
-| Bath | Safe span when fresh | Too little | Too long |
-|-|-|-|-|
-| Developer | 6 to 10 s | pale | muddy |
-| Rinse | 4 to 8 s | streaked | warped |
-| Fixer | 8 to 15 s | fogged | bleached |
-| Dryer | 7 to 14 s | smudged | scorched |
+| Paper | Developer | Rinse | Fixer | Dryer | Drops | Wear | Price | Full tip until |
+|-|-|-|-|-|-|-|-|-|
+| Glossy | 6–10 s | 4–8 s | 8–15 s | 7–14 s | 5 | 2 | 50¢ | 50 s |
+| Express | 4–8 s | 3–7 s | 5–12 s | 4–12 s | 3 | 1 | 30¢ | 45 s |
+| Sepia | 8–14 s | 6–12 s | 10–19 s | 9–18 s | 6 | 4 | 70¢ | 75 s |
 
+| Bath | Too little | Too long |
+|-|-|-|
+| Developer | pale | muddy |
+| Rinse | streaked | warped |
+| Fixer | fogged | bleached |
+| Dryer | smudged | scorched |
+
+- **Papers.** A strip keeps the paper that its customer ordered, and is timed, judged and paid by that
+  row alone. The span that's shown for it is the one that it's judged by. Glossy prints in color, Express
+  in black and white, and Sepia in brown, on cream card with a scalloped edge.
+- **Who orders what.** Quiet Tuesday is all Glossy. The Fair has three Glossy, two Express and two
+  Sepia, and New Year's Eve has four, three and three. They're shuffled for each shift.
+- **Seeing it coming.** The countdown names the sitter's paper. Each paper has a mark, with its own
+  letter and shape, on its strips in the darkroom and on its customers in the line. The camera names the
+  paper that it will give next, after any that's on the arm. An unused bath names the next to enter it,
+  with its span at the present strength. Both count customers who have yet to sit. A lifted strip's needle
+  and time stay on its bath's gauge until it moves on.
 - **Strength.** A weak bath works more slowly, so its safe span starts later and ends at the same
   time. A very weak one has no safe span. The dryer counts as a bath, whose strength is its heat.
-- **Drips.** A strip leaves a liquid with five drops, which take 1.5 s to fall, and fall only while
-  the arm rests. Each one that's left takes 3 points from the next bath, down to 40%. The developer
-  loses 2 points for each strip. Twice in a shift, you can refill a bath that no strip is using.
+- **Drips.** A strip leaves a liquid with its paper's drops, which take 0.3 s each to fall, and fall only
+  while the arm rests. Each one that's left takes 3 points from the next bath, down to 40%. The developer
+  loses the paper's wear when a strip moves on. Twice in a shift, you can refill a bath that no strip is
+  using.
 - **The arm.** It remembers four orders. It ignores a repeat of the last one until it has carried that
   out and come back up, so a double click counts once. A strip doesn't soak on the arm, and can be put
   back where it came from. Any number of strips can wait at the camera.
 - **Flaws.** A flaw counts a point for each percent of a bath's work that's left undone, or for each
   tenth of a second too long. A strip with flaws is passable under 50 points, and otherwise spoiled.
-- **Pay.** A perfect strip earns 50¢ and a 50¢ tip, which shrinks by 1¢ a second after a wait of 50 s.
-  A passable one earns half, and a spoiled one nothing. Stars come at 40%, 60% and 80% of $1 a head.
+- **Pay.** A perfect strip earns its price and a 50¢ tip, which shrinks by 1¢ a second after the wait in
+  the table. A passable one earns half, and a spoiled one nothing. A flawed strip never pays more than a
+  perfect one on the same paper, so a perfect Express earns at least 40¢. Every shift's papers come to a
+  possible $1 a head, and stars come at 40%, 60% and 80% of that.
+- **Where the money went.** The summary splits the possible takings into taken, lost to waiting, lost to
+  flaws and not delivered, for each paper in the shift and in total. A delivered strip loses to waiting
+  whatever its tip shrank by, even if it's spoiled, and the rest of its shortfall to flaws. The four are
+  never negative, and add up to the possible takings.
 - **Advice.** The line under the controls doesn't look ahead. It gives a perfect Quiet Tuesday only to
   a player who follows it within a second. A slower one needs luck, and the busy shifts need a plan.
 - **The clock** stops in a pause, in a close-up, and when you leave the window. If the browser stalls,
@@ -54,11 +86,12 @@ The brief leaves the numbers and the scoring open, so these are this page's own 
 - **What's kept.** The browser remembers your best takings and whether the sound is on. Takings count
   as soon as they're earned, even if you never finish the shift. A reload doesn't resume one. An
   address that ends in `?crowd=7`, or any other whole number of up to 18 digits, always brings the same
-  customers.
+  customers, and fixes the order of each shift's papers.
 - **Kept albums.** The browser keeps the latest album of each kind of shift, which "See the album" opens
   from the first screen. Each delivery saves that shift's whole album in place of the kept one, so of
   two tabs, the last to deliver wins. An album that you're looking at stays as it is until you go back.
   One that can't be read counts as none. If the browser won't store it, the page says so and plays on.
+  Each strip keeps its paper, and one that was kept before there were papers is Glossy.
 
 ## What's proved
 
