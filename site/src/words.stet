@@ -3,6 +3,7 @@ import ./rules/advice { Advice }
 import ./rules/arm { most_orders }
 import ./rules/baths { Progress, Soak, seconds }
 import ./rules/booth { Booth, Refusal }
+import ./rules/papers { Paper }
 import ./rules/strip { Station, Strip }
 
 // What the arm would do if it were sent to a station, or none if there's nothing to do there.
@@ -19,9 +20,9 @@ pub fn job_at(booth: Booth, station: Station) -> Text? {
   if loss > 0 { "{verb} wet, −{loss}%" } else { "{verb} {strip.sitting.person.name}" }
 }
 
-pub fn safe_span(soak: Soak) -> Text {
-  if not soak.has_safe_span() { return "Too weak" }
-  "{seconds(soak.needed())}–{seconds(soak.bath.longest)} s"
+pub fn safe_span(soak: Soak, paper: Paper) -> Text {
+  if not soak.has_safe_span(paper) { return "Too weak" }
+  "{seconds(soak.needed(paper))}–{seconds(soak.longest(paper))} s"
 }
 
 pub table progress_word(progress: Progress) -> Str {

@@ -31,7 +31,8 @@ pub fn advise(shift: Shift) -> Advice {
   claim if result == :wait_for_customer { shift.booth.strips.size < shift.rota.customers }
   claim if result == :wait_for_baths {
     any strip in shift.plan().strips {
-      strip.current_soak() is some(soak) and soak.ticks < soak.needed() <= soak.bath.longest
+      strip.current_soak() is some(soak)
+        and soak.ticks < soak.needed(strip.paper()) <= soak.longest(strip.paper())
     }
   }
 
@@ -80,16 +81,18 @@ pub fn Advice.station(self) -> Station? {
 }
 
 fn is_done(strip: Strip) -> Bool {
-  strip.current_soak() is some(soak) and soak.progress() != :early
+  strip.current_soak() is some(soak) and soak.progress(strip.paper()) != :early
 }
 
 fn will_be_ready(strip: Strip) -> Bool {
-  strip.current_soak() is some(soak) and soak.progress() == :early and soak.has_safe_span()
+  strip.current_soak() is some(soak)
+    and soak.progress(strip.paper()) == :early
+    and soak.has_safe_span(strip.paper())
 }
 
 fn ticks_to_spare(strip: Strip) -> Int {
   soak = strip.current_soak() else panic("only a strip in a bath has a time limit")
-  soak.bath.longest - soak.ticks
+  soak.longest(strip.paper()) - soak.ticks
 }
 
 fn has_room_after(booth: Booth, station: Station) -> Bool {

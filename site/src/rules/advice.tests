@@ -1,5 +1,6 @@
 import random
 import ./arm { full_depth, place_of }
+import ./baths { fresh_span }
 import ./pay { stars, takings }
 import ./shift { Rota }
 
@@ -57,9 +58,10 @@ test "a steady round, with the arm sent early, earns three stars on the busy shi
 }
 
 fn move_along(edit shift: Shift, from: Station) {
+  paper = shift.booth.resting_at(from)[0].paper()
   while shift.booth.resting_at(from)[0].current_soak() is some(soak) {
     journey = shift.arm.depth + (shift.arm.place - place_of(from)).abs() + full_depth
-    if soak.ticks + journey >= soak.needed() { break }
+    if soak.ticks + journey >= soak.needed(paper) { break }
     shift.tick()
   }
 
@@ -92,7 +94,8 @@ test "the advice finishes a shift from any muddle, and calls only a spent bath t
     if advice.station() is some(to) { shift.order(to) }
     if advice is :too_weak(station) {
       bath = station.bath else panic("only a bath can be weak")
-      expect bath.longest * shift.plan().strength(bath) < bath.shortest * 100
+      span = fresh_span(shift.plan().resting_at(station)[0].paper(), bath)
+      expect span.longest * shift.plan().strength(bath) < span.shortest * 100
     }
 
     if advice == :all_done { break }

@@ -2,6 +2,8 @@
 // strength is its heat. All times in the rules are in ticks, which are tenths of a second.
 import json { Json }
 
+import ./papers { Paper }
+
 pub const ticks_per_second = 10
 
 pub const full_strength = 100
@@ -10,12 +12,29 @@ pub const least_strength = 40
 // A bath's strength is a percentage.
 pub type Strength = Int where least_strength <= it <= full_strength
 
-// `shortest` and `longest` are the ends of the safe span when the bath is at full strength.
-pub table Bath | title: Str  | shortest: Int | longest: Int {
-  developer    | "Developer" | 60            | 100
-  rinse        | "Rinse"     | 40            | 80
-  fixer        | "Fixer"     | 80            | 150
-  dryer        | "Dryer"     | 70            | 140
+pub table Bath | title: Str {
+  developer    | "Developer"
+  rinse        | "Rinse"
+  fixer        | "Fixer"
+  dryer        | "Dryer"
+}
+
+pub data Span { shortest: Int, longest: Int }
+
+// A paper's safe span in a bath that's at full strength.
+pub table fresh_span(paper: Paper, bath: Bath) -> Span {
+  :glossy  | :developer => Span { shortest: 60, longest: 100 }
+  :glossy  | :rinse     => Span { shortest: 40, longest: 80 }
+  :glossy  | :fixer     => Span { shortest: 80, longest: 150 }
+  :glossy  | :dryer     => Span { shortest: 70, longest: 140 }
+  :express | :developer => Span { shortest: 40, longest: 80 }
+  :express | :rinse     => Span { shortest: 30, longest: 70 }
+  :express | :fixer     => Span { shortest: 50, longest: 120 }
+  :express | :dryer     => Span { shortest: 40, longest: 120 }
+  :sepia   | :developer => Span { shortest: 80, longest: 140 }
+  :sepia   | :rinse     => Span { shortest: 60, longest: 120 }
+  :sepia   | :fixer     => Span { shortest: 100, longest: 190 }
+  :sepia   | :dryer     => Span { shortest: 90, longest: 180 }
 }
 
 pub fn weakened(strength: Strength, loss: Size) -> Strength { max(strength - loss, least_strength) }
@@ -26,28 +45,32 @@ pub data Soak { key bath: Bath, ticks: Size = 0, strength: Strength = full_stren
 Bath is Json
 Soak is Json
 
+pub fn Soak.shortest(self, paper: Paper) -> Int { fresh_span(paper, @bath).shortest }
+
+pub fn Soak.longest(self, paper: Paper) -> Int { fresh_span(paper, @bath).longest }
+
 // A weak bath works more slowly, but paper lasts no longer in it. So its safe span starts later
 // and ends at the same time, and a very weak bath has no safe span at all.
-pub fn Soak.needed(self) -> Int {
-  claim result * @strength >= @bath.shortest * full_strength
-  claim (result - 1) * @strength < @bath.shortest * full_strength
+pub fn Soak.needed(self, paper: Paper) -> Int {
+  claim result * @strength >= @shortest(paper) * full_strength
+  claim (result - 1) * @strength < @shortest(paper) * full_strength
 
-  (@bath.shortest * full_strength).ceil_div(@strength)
+  (@shortest(paper) * full_strength).ceil_div(@strength)
 }
 
-pub fn Soak.has_safe_span(self) -> Bool { @needed() <= @bath.longest }
+pub fn Soak.has_safe_span(self, paper: Paper) -> Bool { @needed(paper) <= @longest(paper) }
 
 // The last stretch of a safe span, in which the player is told to hurry.
 const warning_ticks = 20
 
 pub type Progress = early | ready | urgent | overdue
 
-pub fn Soak.progress(self) -> Progress {
-  claim (result is :ready | :urgent) == (@needed() <= @ticks <= @bath.longest)
+pub fn Soak.progress(self, paper: Paper) -> Progress {
+  claim (result is :ready | :urgent) == (@needed(paper) <= @ticks <= @longest(paper))
 
-  if @ticks > @bath.longest { return :overdue }
-  if @ticks < @needed() { return :early }
-  if @ticks > @bath.longest - warning_ticks { :urgent } else { :ready }
+  if @ticks > @longest(paper) { return :overdue }
+  if @ticks < @needed(paper) { return :early }
+  if @ticks > @longest(paper) - warning_ticks { :urgent } else { :ready }
 }
 
 // Writes a time in seconds, such as "7.5".

@@ -1,7 +1,7 @@
 test "a weak bath needs longer, rounded up to a whole tick" {
-  expect Soak { bath: :fixer }.needed() == 80
-  expect Soak { bath: :fixer, strength: 85 }.needed() == 95
-  expect Soak { bath: :fixer, strength: 50 }.needed() == 160
+  expect Soak { bath: :fixer }.needed(:glossy) == 80
+  expect Soak { bath: :fixer, strength: 85 }.needed(:glossy) == 95
+  expect Soak { bath: :fixer, strength: 50 }.needed(:glossy) == 160
 }
 
 test "a soak is early, ready, urgent and then overdue" {
@@ -13,12 +13,15 @@ test "a soak is early, ready, urgent and then overdue" {
     (100, Progress.urgent),
     (101, Progress.overdue),
   )
-  expect Soak { bath: :developer, ticks }.progress() == progress
+  expect Soak { bath: :developer, ticks }.progress(:glossy) == progress
 }
 
-test "a spent bath is never ready" {
+test "a spent bath is never ready, except that the dryer still dries Express" {
   soak = Soak { bath: each(Bath.all), ticks: each(0..200), strength: least_strength }
-  expect soak.progress() is :early | :overdue
+  for paper in Paper.all {
+    expect (soak.progress(paper) is :ready | :urgent)
+      == (paper == :express and soak.bath == :dryer and 100 <= soak.ticks <= 120)
+  }
 }
 
 expect weakened(100, 15) == 85

@@ -28,7 +28,7 @@ fn flashes(shift: Shift) -> Int { shift.pose()?.taken.size else 0 }
 
 fn strip_cue(was: Strip, now: Strip) -> Cue? {
   if now.station == :slot and was.station != :slot { return :delivered(now.look().grade()) }
-  progress = try now.current_soak()?.progress()
-  if now.station != was.station or was.current_soak()?.progress() == progress { return none }
+  progress = try now.progress()
+  if now.station != was.station or was.progress() == progress { return none }
   :timer(progress)
 }

@@ -1,5 +1,6 @@
-// How a picture comes out. Nothing goes into this but the strip's soaks.
+// How a picture comes out. Nothing goes into this but the strip's soaks and its paper.
 import ./baths { Bath, Soak, full_strength }
+import ./papers { Paper, by_paper }
 
 pub table Fault | title: Str | cause: Str {
   pale          | "Pale"     | "Too little developer, so the picture barely came up."
@@ -34,37 +35,37 @@ const spoiling_severity = 50
 pub data Flaw { key fault: Fault, severity: Int } where 1 <= severity <= worst_severity
 
 // README.md's table of safe spans, written apart from the tables that the code uses.
-spec fn is_cause(soak: Soak, fault: Fault) -> Bool {
+spec fn is_cause(soak: Soak, paper: Paper, fault: Fault) -> Bool {
   work = soak.ticks * soak.strength
   match fault {
-    :pale => soak.bath == :developer and work < 60 * 100
-    :muddy => soak.bath == :developer and soak.ticks > 100
-    :streaked => soak.bath == :rinse and work < 40 * 100
-    :warped => soak.bath == :rinse and soak.ticks > 80
-    :fogged => soak.bath == :fixer and work < 80 * 100
-    :bleached => soak.bath == :fixer and soak.ticks > 150
-    :smudged => soak.bath == :dryer and work < 70 * 100
-    :scorched => soak.bath == :dryer and soak.ticks > 140
+    :pale => soak.bath == :developer and work < by_paper(paper, 60, 40, 80) * 100
+    :muddy => soak.bath == :developer and soak.ticks > by_paper(paper, 100, 80, 140)
+    :streaked => soak.bath == :rinse and work < by_paper(paper, 40, 30, 60) * 100
+    :warped => soak.bath == :rinse and soak.ticks > by_paper(paper, 80, 70, 120)
+    :fogged => soak.bath == :fixer and work < by_paper(paper, 80, 50, 100) * 100
+    :bleached => soak.bath == :fixer and soak.ticks > by_paper(paper, 150, 120, 190)
+    :smudged => soak.bath == :dryer and work < by_paper(paper, 70, 40, 90) * 100
+    :scorched => soak.bath == :dryer and soak.ticks > by_paper(paper, 140, 120, 180)
   }
 }
 
 // A flaw's severity is the percentage of the bath's work that was left undone, or the number of
 // ticks by which the strip overstayed. In a very weak bath it can have both.
-pub fn flaws_of(soak: Soak) -> List<Flaw> {
-  claim result.is_empty() == (soak.needed() <= soak.ticks <= soak.bath.longest)
+pub fn flaws_of(soak: Soak, paper: Paper) -> List<Flaw> {
+  claim result.is_empty() == (soak.needed(paper) <= soak.ticks <= soak.longest(paper))
 
   // A flaw blames the bath that caused it, and never says that a short soak was a long one.
   claim every fault: Fault {
-    result.count(flaw => flaw.fault == fault) == if is_cause(soak, fault) { 1 } else { 0 }
+    result.count(flaw => flaw.fault == fault) == if is_cause(soak, paper, fault) { 1 } else { 0 }
   }
 
   var flaws = List<Flaw>()
-  percent_done = soak.ticks * soak.strength / soak.bath.shortest
+  percent_done = soak.ticks * soak.strength / soak.shortest(paper)
   if percent_done < 100 {
     flaws.push(Flaw { fault: too_little(soak.bath), severity: 100 - percent_done })
   }
 
-  overstay = soak.ticks - soak.bath.longest
+  overstay = soak.ticks - soak.longest(paper)
   if overstay > 0 {
     flaws.push(Flaw { fault: too_long(soak.bath), severity: min(overstay, worst_severity) })
   }
@@ -74,14 +75,14 @@ pub fn flaws_of(soak: Soak) -> List<Flaw> {
 
 pub data Look { flaws: List<Flaw> = [] }
 
-pub fn Look.of(soaks: [Soak]) -> Look {
+pub fn Look.of(soaks: [Soak], paper: Paper) -> Look {
   // A picture is flawless exactly when every bath did all its work, and none kept it too long.
   claim result.flaws.is_empty() == every soak in soaks {
-    soak.ticks * soak.strength >= soak.bath.shortest * full_strength
-      and soak.ticks <= soak.bath.longest
+    soak.ticks * soak.strength >= soak.shortest(paper) * full_strength
+      and soak.ticks <= soak.longest(paper)
   }
 
-  Look { flaws: soaks.flat_map(flaws_of) }
+  Look { flaws: soaks.flat_map(soak => flaws_of(soak, paper)) }
 }
 
 // This is 0 for a fault that the picture doesn't have.

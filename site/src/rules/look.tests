@@ -1,6 +1,6 @@
 // The look of a strip that spent these ticks in four baths at full strength.
-fn look_after(ticks: [Int]) -> Look {
-  Look.of(Bath.all.map(bath => Soak { bath, ticks: ticks[Int(bath)] }))
+fn look_after(ticks: [Int], paper: Paper = :glossy) -> Look {
+  Look.of(Bath.all.map(bath => Soak { bath, ticks: ticks[Int(bath)] }), paper)
 }
 
 test "both ends of every safe span are perfect" {
@@ -20,25 +20,30 @@ test "one tick outside a span gives that bath's fault" {
 }
 
 test "a time that's perfect in a fresh bath falls short in a weak one" {
-  expect flaws_of(Soak { bath: :rinse, ticks: 40 }) == []
-  expect flaws_of(Soak { bath: :rinse, ticks: 40, strength: 70 })
+  expect flaws_of(Soak { bath: :rinse, ticks: 40 }, :glossy) == []
+  expect flaws_of(Soak { bath: :rinse, ticks: 40, strength: 70 }, :glossy)
     == [Flaw { fault: :streaked, severity: 30 }]
 }
 
 test "a flaw counts each percent of work undone, or each tick too long" {
   bath = each(Bath.all)
-  (shortest, longest) = [(60, 100), (40, 80), (80, 150), (70, 140)][Int(bath)]
+  (paper, spans) = each(
+    (Paper.glossy, [(60, 100), (40, 80), (80, 150), (70, 140)]),
+    (Paper.express, [(40, 80), (30, 70), (50, 120), (40, 120)]),
+    (Paper.sepia, [(80, 140), (60, 120), (100, 190), (90, 180)]),
+  )
+  (shortest, longest) = spans[Int(bath)]
   for strength in 40..=100 {
     for ticks in 0..=260 {
       percents_undone = List.filled_by(100, i => i + 1).count(n => ticks * strength < n * shortest)
       expected = [percents_undone, min(ticks - longest, 100)].filter(points => points > 0)
-      expect flaws_of(Soak { bath, ticks, strength }).map(flaw => flaw.severity) == expected
+      expect flaws_of(Soak { bath, ticks, strength }, paper).map(flaw => flaw.severity) == expected
     }
   }
 }
 
 test "a spent bath can leave both of its faults" {
-  expect flaws_of(Soak { bath: :rinse, ticks: 85, strength: 40 })
+  expect flaws_of(Soak { bath: :rinse, ticks: 85, strength: 40 }, :glossy)
     == [Flaw { fault: :streaked, severity: 15 }, Flaw { fault: :warped, severity: 5 }]
 }
 
@@ -54,4 +59,19 @@ test "small flaws add up to a spoiled strip" {
 
 test "a strip that's forgotten for a day is no worse than ruined" {
   expect look_after([864_000, 40, 80, 70]).severity(:muddy) == 100
+}
+
+test "times that suit Express are too short for the other papers" {
+  ticks = [50, 50, 90, 80]
+  expect look_after(ticks, paper: :express).flaws == []
+  expect look_after(ticks, paper: :glossy).flaws == [Flaw { fault: :pale, severity: 17 }]
+  expect look_after(ticks, paper: :sepia).flaws.map(flaw => (flaw.fault, flaw.severity))
+    == [(:pale, 38), (:streaked, 17), (:fogged, 10), (:smudged, 12)]
+}
+
+test "times that suit Sepia are too long for the other papers" {
+  ticks = [110, 60, 100, 90]
+  expect look_after(ticks, paper: :sepia).flaws == []
+  expect look_after(ticks, paper: :glossy).flaws == [Flaw { fault: :muddy, severity: 10 }]
+  expect look_after(ticks, paper: :express).flaws == [Flaw { fault: :muddy, severity: 30 }]
 }

@@ -2,6 +2,8 @@
 import json { Json }
 import random { Rng }
 
+import ./papers { Paper }
+
 pub type Hair = crop | bob | curls | beehive | long | quiff | bald | bunches
 pub type Extra = nothing | glasses | cat_eyes | moustache | beard | freckles | earrings
 pub type Hat = bare | bowler | beret | party
@@ -44,8 +46,9 @@ pub data Face { expression: Expression = :smile, tilt: Tilt = 0 }
 
 pub const faces_per_strip = 4
 
-// One customer's visit, with the faces in the order that the flash catches them.
-pub data Sitting { person: Person, faces: [Face; faces_per_strip] }
+// One customer's visit, with the faces in the order that the flash catches them. Albums that were
+// kept before there was a choice of paper don't name one, and are Glossy.
+pub data Sitting { person: Person, faces: [Face; faces_per_strip], paper: Paper = :glossy }
 
 Hair is Json
 Extra is Json

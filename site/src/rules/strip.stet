@@ -1,8 +1,9 @@
 // A strip of paper, and the stations that it passes on its way through the booth.
 import json { Json }
 
-import ./baths { Bath, Soak, Strength }
+import ./baths { Bath, Progress, Soak, Strength }
 import ./look { Look, flaws_of }
+import ./papers { Paper }
 import ./people { Sitting }
 
 // These are in order along the arm's rail.
@@ -41,11 +42,13 @@ pub Strip is Json
 
 pub fn Strip.new(number: Int, sitting: Sitting) -> Strip { Strip { number, sitting } }
 
-pub fn Strip.look(self) -> Look {
-  // A picture has the flaws of each of its own soaks, and no others.
-  claim result.flaws == @soaks.flat_map(flaws_of)
+pub fn Strip.paper(self) -> Paper { @sitting.paper }
 
-  Look.of(@soaks)
+pub fn Strip.look(self) -> Look {
+  // A picture has the flaws of each of its own soaks on its own paper, and no others.
+  claim result.flaws == @soaks.flat_map(soak => flaws_of(soak, @sitting.paper))
+
+  Look.of(@soaks, @paper())
 }
 
 // This is none for a strip that isn't at a bath.
@@ -55,6 +58,8 @@ pub fn Strip.current_soak(self) -> Soak? {
 
   if @station.bath is none { none } else { @soaks.last() }
 }
+
+pub fn Strip.progress(self) -> Progress? { @current_soak()?.progress(@paper()) }
 
 // Moves to the next station. If that's a bath, a soak begins at the strength that it has now.
 pub fn Strip.move_on(edit self, strengths: [Strength; 4]) {

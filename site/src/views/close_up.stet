@@ -9,6 +9,7 @@ import /site/src/art/print { PrintPicture, print_id }
 import /site/src/game
 import /site/src/rules/baths { Soak, seconds }
 import /site/src/rules/look { flaws_of }
+import /site/src/rules/papers { Paper }
 import /site/src/rules/pay { dollars, pay_for }
 import /site/src/rules/strip { Strip }
 import /site/src/words { remark, safe_span }
@@ -76,18 +77,18 @@ view Report(strip: Strip) {
       "Waited {seconds(strip.age)} s, and paid {dollars(pay_for(strip))} for a {look.grade().name} strip."
     </p>
     <ol>
-      for soak in strip.soaks { <SoakLine soak={soak}/> }
+      for soak in strip.soaks { <SoakLine soak={soak} paper={strip.paper()}/> }
     </ol>
   </div>
 }
 
-view SoakLine(soak: Soak) {
+view SoakLine(soak: Soak, paper: Paper) {
   <li>
     <p class="figures">
       <span><b>{soak.bath.title}</b>" {seconds(soak.ticks)} s at {soak.strength}% "</span>
-      <small>{safe_span(soak)}</small>
+      <small>{safe_span(soak, paper)}</small>
     </p>
-    <Gauge soak={soak}/>
-    for flaw in flaws_of(soak) { <p class="cause">{flaw.fault.cause}</p> }
+    <Gauge soak={soak} paper={paper}/>
+    for flaw in flaws_of(soak, paper) { <p class="cause">{flaw.fault.cause}</p> }
   </li>
 }

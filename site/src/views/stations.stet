@@ -3,7 +3,7 @@ import ./darkroom { Darkroom }
 import ./gauge { Gauge }
 import /site/src/game
 import /site/src/rules/baths { Bath, Soak, full_strength, seconds }
-import /site/src/rules/strip { Station }
+import /site/src/rules/strip { Station, Strip }
 import /site/src/words { job_at, progress_word, safe_span }
 
 pub view Stations() {
@@ -23,10 +23,10 @@ pub view Stations() {
 
 view StationButton(station: Station) {
   live job = if game.shift.arm.is_full() { none } else { job_at(game.plan, station) }
-  live soak = game.shift.booth.resting_at(station).first()?.current_soak()
+  live strip = game.shift.booth.resting_at(station).first()
 
   <button
-    class="plain lever {@soak?.progress().name else "idle"}"
+    class="plain lever {@strip?.progress()?.name else "idle"}"
     aria-label={station.title}
     aria-describedby="readout-{station.name}"
     on.click={game.order(station)}
@@ -39,7 +39,7 @@ view StationButton(station: Station) {
     <span class="name"><kbd>{Int(station) + 1}</kbd>{station.title}</span>
     <span class="readout" id="readout-{station.name}">
       if station.bath is some(bath) {
-        <Timer bath={bath} soak={@soak}/>
+        <Timer bath={bath} strip={@strip}/>
       } else {
         count = game.shift.booth.resting_at(station).size
         <span class="count">
@@ -61,15 +61,17 @@ view StationButton(station: Station) {
   </button>
 }
 
-view Timer(bath: Bath, soak: Soak?) {
+view Timer(bath: Bath, strip: Strip?) {
+  soak = strip?.current_soak()
+  paper = strip?.paper() else :glossy
   shown = soak else Soak { bath, strength: game.shift.booth.strength(bath) }
 
-  <Gauge soak={shown} has_needle={soak is not none}/>
+  <Gauge soak={shown} paper={paper} has_needle={soak is not none}/>
   <span class="time">
     if soak is none {
-      {safe_span(shown)}
+      {safe_span(shown, paper)}
     } else {
-      <span>"{seconds(shown.ticks)} s "</span><b>{progress_word(shown.progress())}</b>
+      <span>"{seconds(shown.ticks)} s "</span><b>{progress_word(shown.progress(paper))}</b>
     }
   </span>
 }

@@ -79,7 +79,7 @@ const sample_soaks = [
 view Samples() {
   <div class="samples">
     for i, sitting in crowd(5, sample_soaks.size) key i {
-      look = Look.of([sample_soaks[i]])
+      look = Look.of([sample_soaks[i]], sitting.paper)
       <figure>
         <PrintPicture sitting={sitting} look={look} id={print_id(:sample, i)}/>
         <figcaption>{look.verdict()}</figcaption>
