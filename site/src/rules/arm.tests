@@ -1,11 +1,16 @@
-import ./people { crowd }
+import ./papers { Paper }
+import ./people { Sitting, crowd }
 
 data Bench { arm: Arm, booth: Booth }
 
-// Two strips wait at the camera, and the arm has been given these orders.
-fn bench_with(orders: [Station]) -> Bench {
+// Two strips wait at the camera, of which the second is Glossy, and the arm has been given these
+// orders.
+fn bench_with(orders: [Station], first: Paper = :glossy) -> Bench {
   var bench = Bench { arm: Arm(), booth: Booth() }
-  for sitting in crowd(1, 2) { bench.booth.expose(sitting) }
+  for i, sitting in crowd(1, 2) {
+    bench.booth.expose(Sitting { ..sitting, paper: [first, :glossy][i] })
+  }
+
   for station in orders { bench.order(station) }
   bench
 }
@@ -67,4 +72,22 @@ test "canceling at any point before the dip leaves the strip on the arm, over a 
   bench.arm.cancel()
   bench.run(4)
   expect bench.arm.is_resting() and bench.booth.held == 0
+}
+
+test "each paper has its own drops to drain, and wears the developer by its own amount" {
+  (paper, pause, developer, rinse) = each(
+    (Paper.express, 0, 99, 91),
+    (Paper.express, 8, 99, 97),
+    (Paper.express, 9, 99, 100),
+    (Paper.sepia, 0, 96, 82),
+    (Paper.sepia, 17, 96, 97),
+    (Paper.sepia, 18, 96, 100),
+  )
+  var bench = bench_with([:camera, :developer], first: paper)
+  bench.run(20)
+  bench.order(:developer)
+  bench.run(8 + pause)
+  bench.order(:rinse)
+  bench.run(8)
+  expect bench.booth.strength(:developer) == developer and bench.booth.strength(:rinse) == rinse
 }

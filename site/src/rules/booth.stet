@@ -5,14 +5,10 @@ import ./orders { can_work }
 import ./people { Sitting }
 import ./strip { Station, Strip, following }
 
-// A strip comes out of a liquid with this many drops on it. They fall one by one while the arm
-// rests, and each one that's left takes some of the next bath's strength.
-pub const drops_when_lifted = 5
+// A strip's drops fall one by one while the arm rests, and each one that's left takes some of the
+// next bath's strength.
 pub const loss_per_drop = 3
 const ticks_per_drop = 3
-
-// Nothing drips into the developer, but each strip uses some of it up.
-pub const developer_wear = 2
 
 // What the clip does when it's lowered at a station.
 pub type Move = lift | put_back | pass_on
@@ -44,7 +40,7 @@ pub type Booth {
     every earlier in 0..i { @strips[earlier].station != @strips[i].station }
   }
   // An empty clip has nothing to drip, and a strip is never wetter than when it was lifted.
-  claim @wet_ticks <= if @held is none { 0 } else { drops_when_lifted * ticks_per_drop }
+  claim @wet_ticks <= if @held is some(i) { @strips[i].paper().drops * ticks_per_drop } else { 0 }
   // The strength that a strip records is the one that its bath really has.
   claim every strip in @strips {
     if strip.station.bath is some(bath) { strip.soaks[Int(bath)].strength == @strengths[Int(bath)] }
@@ -153,9 +149,11 @@ pub fn Booth.work(edit self, station: Station) fails Refusal {
 
   match @move_at(station) {
     :lift => {
-      @held = @strips.find_where(strip => strip.station == station)
+      i = @strips.find_where(strip => strip.station == station)
+        else panic("only a strip that's there can be lifted")
+      @held = i
       is_liquid = station is :developer | :rinse | :fixer
-      @wet_ticks = if is_liquid { drops_when_lifted * ticks_per_drop } else { 0 }
+      @wet_ticks = if is_liquid { @strips[i].paper().drops * ticks_per_drop } else { 0 }
     }
     :put_back => @let_go()
     :pass_on => {
@@ -173,7 +171,7 @@ fn Booth.pass_on(edit self, i: Size, station: Station) {
   @let_go()
   was_developing = @strips[i].station == :developer
   @strips[i].move_on(@strengths)
-  if was_developing { @weaken(:developer, developer_wear) }
+  if was_developing { @weaken(:developer, @strips[i].paper().wear) }
 }
 
 fn Booth.let_go(edit self) {

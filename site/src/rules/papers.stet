@@ -1,10 +1,12 @@
 // The papers that a customer can order. Their times in the baths are in baths.stet.
 import json { Json }
 
-pub table Paper | title: Str {
-  glossy        | "Glossy"
-  express       | "Express"
-  sepia         | "Sepia"
+// A strip comes out of a liquid with `drops` on it. Nothing drips into the developer, but that
+// loses `wear` points of its strength as the strip moves on.
+pub table Paper | title: Str | drops: Size | wear: Size {
+  glossy        | "Glossy" | 5 | 2
+  express       | "Express" | 3 | 1
+  sepia         | "Sepia" | 6 | 4
 }
 
 Paper is Json

@@ -5,6 +5,7 @@ import ./arm { Arm, full_depth, place_of }
 import ./baths { Bath }
 import ./booth { Booth, Refusal, differ_only_in_strengths }
 import ./orders { new_strip_keeps_orders }
+import ./papers { by_paper }
 import ./people { Face, Person, Sitting, crowd, faces_per_strip }
 import ./strip { Station, Strip }
 
@@ -117,11 +118,13 @@ pub fn Shift.tick(edit self) {
     }
   }
 
-  // A strip comes out of a liquid with 1.5 seconds of dripping to do, and drips only at rest.
+  // A strip comes out of a liquid with three ticks of dripping for each of its paper's drops, and
+  // drips only at rest.
   claim if @booth.held is some(i) {
+    drops = by_paper(@sittings[i].paper, 5, 3, 6)
     @booth.wet_ticks
       == if old @booth.held != i {
-        if @booth.strips[i].station is :developer | :rinse | :fixer { 15 } else { 0 }
+        if @booth.strips[i].station is :developer | :rinse | :fixer { 3 * drops } else { 0 }
       } else if old @arm.is_resting() {
         max(old @booth.wet_ticks - 1, 0)
       } else {
@@ -129,8 +132,8 @@ pub fn Shift.tick(edit self) {
       }
   }
 
-  // A bath loses 3 points for each drop that's brought to it, and the developer 2 for each strip
-  // that leaves it. Nothing else changes a bath.
+  // A bath loses 3 points for each drop that's brought to it, and the developer the wear of each
+  // strip that leaves it. Nothing else changes a bath.
   claim every bath: Bath {
     was = old @booth.strengths[Int(bath)]
     @booth.strengths[Int(bath)] == max(was - loss(bath, old @booth, @booth), 40)
@@ -151,11 +154,12 @@ pub fn Shift.tick(edit self) {
 
 spec fn loss(bath: Bath, before: Booth, after: Booth) -> Int {
   i = before.held else return 0
+  paper = before.strips[i].sitting.paper
   from = before.strips[i].station
   to = after.strips.get(i)?.station else return 0
   if from == to { return 0 }
   if to.bath == bath { return 3 * before.drops() }
-  if from == :developer and bath == :developer { 2 } else { 0 }
+  if from == :developer and bath == :developer { by_paper(paper, 2, 1, 4) } else { 0 }
 }
 
 fn Shift.sitting_ticks(self) -> Int {
