@@ -2,11 +2,12 @@
 import json { Json }
 
 // A strip comes out of a liquid with `drops` on it. Nothing drips into the developer, but that
-// loses `wear` points of its strength as the strip moves on.
-pub table Paper | title: Str | drops: Size | wear: Size {
-  glossy        | "Glossy" | 5 | 2
-  express       | "Express" | 3 | 1
-  sepia         | "Sepia" | 6 | 4
+// loses `wear` points of its strength as the strip moves on. The price is in cents, and
+// `patience` is the wait, in ticks, after which the tip begins to shrink.
+pub table Paper | title: Str | drops: Size | wear: Size | price: Size | patience: Size {
+  glossy        | "Glossy"   | 5           | 2          | 50          | 500
+  express       | "Express"  | 3           | 1          | 30          | 450
+  sepia         | "Sepia"    | 6           | 4          | 70          | 750
 }
 
 Paper is Json

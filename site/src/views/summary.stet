@@ -2,7 +2,7 @@
 import /site/src/game
 import /site/src/records
 import /site/src/rules/look { Grade }
-import /site/src/rules/pay { best_pay, dollars, star_percents, stars }
+import /site/src/rules/pay { best_pay_a_head, dollars, star_percents, stars }
 import /site/src/rules/shift { Rota }
 
 pub view Summary() {
@@ -11,7 +11,9 @@ pub view Summary() {
   <section class="summary" aria-label="End of the shift" tabindex="-1" autofocus>
     <p class="rating"><Stars cents={game.takings} rota={rota}/></p>
     <div>
-      <h2>"You took {dollars(game.takings)} of a possible {dollars(rota.customers * best_pay)}"</h2>
+      <h2>
+        "You took {dollars(game.takings)} of a possible {dollars(rota.customers * best_pay_a_head)}"
+      </h2>
       <p class="tally">{Grade.all.map(tally).join(" · ")}</p>
       if records.best(rota) is some(cents) {
         <p class="best">"Your best on this shift is {dollars(cents)}."</p>
