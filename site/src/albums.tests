@@ -109,11 +109,12 @@ test "only a delivery in the same kind of shift replaces an album, even if it's 
   leave_shift(tab)
   expect both.size == 2 and kept_album(tab, :tuesday) == both
 
+  // This Fair begins with Express.
   deliver_one(tab, :fair, [7s, 5s, 9s, 8s])
   expect kept_album(tab, :tuesday) == both and kept_album(tab, :fair)?.size == 1
 
   deliver_one(tab, :tuesday, [1s, 1s, 1s, 1s])
-  expect tab.texts(css(".best")) == ["Best $1.42 ☆☆☆", "Best $1.00 ☆☆☆", "No takings yet"]
+  expect tab.texts(css(".best")) == ["Best $1.42 ☆☆☆", "Best $0.80 ☆☆☆", "No takings yet"]
   tab.click(offer(:tuesday))
   expect tab.texts(css(".caption")) == ["Fogged $0.00"] and tab.count(css(".album li")) == 1
 }

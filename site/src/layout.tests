@@ -94,7 +94,9 @@ test "in any window that's big enough, a shift starts with all its parts in view
 
 test "they stay so with a remark, four refills, a timer and the longest advice" {
   set_time_limit(5m)
-  tab = open_tab("/?crowd=1")
+
+  // This crowd's first four strips leave the rinse too weak for the fourth.
+  tab = open_tab("/?crowd=3")
   tab.set_frame_rate(4)
   tab.click("Start New Year's Eve")
   wait(10s)

@@ -5,8 +5,8 @@ import ./pay { stars, takings }
 import ./shift { Rota }
 
 // The advice on New Year's Eve, after each order has been given and followed by that many ticks.
-fn advice_after(steps: [(Station, Int)]) -> Advice {
-  var shift = Shift(:new_year, 1)
+fn advice_after(steps: [(Station, Int)], crowd: Int = 1) -> Advice {
+  var shift = Shift(:new_year, crowd)
   for _ in 0..210 { shift.tick() }
   for (station, ticks) in steps {
     shift.order(station)
@@ -24,6 +24,16 @@ test "the advice walks a strip through its first bath" {
   expect advice_after([(:camera, 0), (:developer, 76)]) == :lift(:developer)
   expect advice_after([(:camera, 0), (:developer, 76), (:developer, 22)]) == :drain(:rinse)
   expect advice_after([(:camera, 0), (:developer, 76), (:developer, 23)]) == :pass_on(:rinse)
+}
+
+test "the advice goes by the strip's own paper" {
+  // Crowd 3 begins with Express and crowd 2 with Sepia. The dip comes after 16 ticks.
+  (crowd, soak, drain) = each((3, 40, 9), (2, 80, 18))
+  dip = [(Station.camera, 0), (Station.developer, 16 + soak)]
+  expect advice_after([(:camera, 0), (:developer, 15 + soak)], crowd: crowd) == :wait_for_baths
+  expect advice_after(dip, crowd: crowd) == :lift(:developer)
+  expect advice_after(dip + [(Station.developer, 7 + drain)], crowd: crowd) == :drain(:rinse)
+  expect advice_after(dip + [(Station.developer, 8 + drain)], crowd: crowd) == :pass_on(:rinse)
 }
 
 test "a strip that's lifted too soon, or with nowhere to go, should be put back" {
@@ -45,16 +55,39 @@ test "following the advice, even a second late, makes a quiet shift perfect" {
   expect takings(shift.album()) == 400
 }
 
-test "a steady round, with the arm sent early, earns three stars on the busy shifts" {
-  var shift = Shift(each(Rota.new_year, Rota.fair), 1)
-  while not shift.is_over() {
-    wait_for_camera(edit shift)
-    for station in [Station.camera, :dryer, :developer, :fixer, :rinse] {
-      if not shift.booth.resting_at(station).is_empty() { move_along(edit shift, station) }
-    }
+test "a player who plans for the papers can earn three stars on the busy shifts" {
+  rota = each(Rota.new_year, Rota.fair)
+  var plans: List<Shift> = [Shift(rota, each(1..=50))]
+
+  // Each strip is moved five times. After each move, only the most promising plans are kept.
+  for _ in 0..5 * rota.customers {
+    plans = plans.flat_map(after_each_move).sorted_by(cost)
+    plans.truncate(6)
   }
 
-  expect stars(takings(shift.album()), shift.rota.customers) == 3
+  expect plans.map(shift => stars(takings(shift.album()), rota.customers)).max() == 3
+}
+
+fn after_each_move(shift: Shift) -> List<Shift> {
+  var shifts = List<Shift>()
+  for from in Station.all {
+    if from == :slot or not has_room_after(shift.booth, from) { continue }
+    var next = copy shift
+    if from == :camera { wait_for_camera(edit next) }
+    if next.booth.resting_at(from).is_empty() { continue }
+    move_along(edit next, from)
+    shifts.push(next)
+  }
+
+  shifts
+}
+
+// The strips that are past saving, and then the time that customers have waited.
+fn cost(shift: Shift) -> (Int, Int) {
+  strips = shift.booth.strips
+  flawed =
+    strips.count(strip => strip.look().flaws.size > if strip.progress() == :early { 1 } else { 0 })
+  (flawed, strips.sum(strip => strip.age))
 }
 
 fn move_along(edit shift: Shift, from: Station) {
@@ -66,20 +99,14 @@ fn move_along(edit shift: Shift, from: Station) {
   }
 
   for station in [from, following(from)] {
-    // A strip would bleach in the fixer while the arm waited at the camera, so it's held back.
-    if station == :fixer and from == :rinse { wait_for_camera(edit shift, ticks_early: 8) }
     while shift.arm.is_repeat(station) { shift.tick() }
     shift.order(station)
     while not shift.arm.orders.is_empty() or shift.booth.drops() > 0 { shift.tick() }
   }
 }
 
-fn wait_for_camera(edit shift: Shift, ticks_early: Int = 0) {
-  while shift.booth.resting_at(:camera).is_empty()
-      and shift.pose() is some(pose)
-      and pose.ticks_left > ticks_early {
-    shift.tick()
-  }
+fn wait_for_camera(edit shift: Shift) {
+  while shift.booth.resting_at(:camera).is_empty() and shift.pose() is not none { shift.tick() }
 }
 
 test "the advice finishes a shift from any muddle, and calls only a spent bath too weak" {

@@ -24,3 +24,16 @@ test "each thing that happens to a strip is heard once" {
 
   expect listen(edit shift, [:slot], 12) == [:clip, :delivered(:spoiled)]
 }
+
+test "a timer is heard at its own paper's times" {
+  // Crowd 1's Fair begins with Express, and crowd 4's with Sepia.
+  (crowd, times) = each((1, [40, 61, 81]), (4, [80, 121, 141]))
+  var shift = Shift(:fair, crowd), heard_at = List<Int>()
+  _ = listen(edit shift, [], 50)
+  _ = listen(edit shift, [:camera, :developer], 16)
+  for ticks in 1..=200 {
+    if listen(edit shift, [], 1).any(cue => cue is :timer(_)) { heard_at.push(ticks) }
+  }
+
+  expect heard_at == times
+}

@@ -1,11 +1,12 @@
 // A shift in the booth: the customers sit one after another, whatever the arm is doing.
 import json { Json }
+import random
 
 import ./arm { Arm, full_depth, place_of }
 import ./baths { Bath }
 import ./booth { Booth, Refusal, differ_only_in_strengths }
 import ./orders { new_strip_keeps_orders }
-import ./papers { by_paper }
+import ./papers { Paper, by_paper }
 import ./people { Face, Person, Sitting, crowd, faces_per_strip }
 import ./strip { Station, Strip }
 
@@ -17,6 +18,27 @@ pub table Rota | title: Str       | customers: Size | gap: Int {
 }
 
 Rota is Json
+
+// How many of a shift's customers order a paper.
+pub table demand(rota: Rota, paper: Paper) -> Size {
+  :tuesday  | :glossy            => 4
+  :tuesday  | :express or :sepia => 0
+  :fair     | :glossy            => 3
+  :fair     | :express or :sepia => 2
+  :new_year | :glossy            => 4
+  :new_year | :express or :sepia => 3
+}
+
+// The papers are shuffled by a stream of their own, so they have no say in who comes.
+fn deal_papers(rota: Rota, seed: Int) -> List<Paper> {
+  claim result.size == rota.customers
+  claim every paper: Paper { result.count_of(paper) == demand(rota, paper) }
+
+  var papers = Paper.all.flat_map(paper => List.filled(demand(rota, paper), paper))
+  var rng = random.stream(seed, 1)
+  rng.shuffle(edit papers)
+  papers
+}
 
 // The first customer is quick, so that there's soon something to do.
 const first_sitting_ticks = 50
@@ -32,22 +54,28 @@ pub type Shift {
   // This is how long the customer who's at the camera has been sitting there.
   seated_ticks: Size = 0,
 }
-  // Every strip has its own customer's four faces, in the order they were taken.
+  // Every strip has its own customer's paper, and their four faces in the order they were taken.
   claim @booth.strips.size <= @sittings.size
   claim every i in 0..@booth.strips.size { @booth.strips[i].sitting == @sittings[i] }
   // No two strips have the same number.
   claim every i, strip in @booth.strips { strip.number == i + 1 }
   // The arm can carry out every order that it has accepted.
   claim @booth.can_follow(@arm.orders)
-  // The rota says how many customers come, and how long each one sits.
+  // The rota says how many customers come, how many order each paper, and how long each one sits.
   claim @sittings.size == @rota.customers
+  claim every paper: Paper {
+    @sittings.count(sitting => sitting.paper == paper) == demand(@rota, paper)
+  }
   claim @seated_ticks < if @booth.strips.is_empty() { first_sitting_ticks } else { @rota.gap }
 
 pub fn Shift.new(rota: Rota, seed: Int) -> Shift {
   claim result.refills == 2 and result.booth.strengths == [100; 4]
   claim result.rota == rota and result.booth.strips.is_empty()
 
-  Shift { rota, sittings: crowd(seed, rota.customers) }
+  people = crowd(seed, rota.customers)
+  papers = deal_papers(rota, seed)
+  sittings = List.filled_by(rota.customers, i => Sitting { ..people[i], paper: papers[i] })
+  Shift { rota, sittings }
 }
 
 pub fn Shift.tick(edit self) {

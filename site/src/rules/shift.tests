@@ -90,3 +90,29 @@ fn Shift.act(edit self, act: Act) {
     :wait(_) => {}
   }
 }
+
+test "each crowd orders just its shift's papers, in an order of its own, and is otherwise the same" {
+  (rota, counts) =
+    each((Rota.tuesday, [4, 0, 0]), (Rota.fair, [3, 2, 2]), (Rota.new_year, [4, 3, 3]))
+  var orders = Set<List<Paper>>()
+  for seed in 1..=50 {
+    sittings = Shift(rota, seed).sittings
+    papers = sittings.map(sitting => sitting.paper)
+    expect Paper.all.map(paper => papers.count(other => other == paper)) == counts
+    expect Shift(rota, seed).sittings == sittings
+    expect sittings.map(sitting => Sitting { ..sitting, paper: :glossy })
+      == crowd(seed, rota.customers)
+    _ = orders.add(papers)
+  }
+
+  expect if rota == :tuesday { orders.size == 1 } else { orders.size >= 40 }
+}
+
+test "crowd 1 begins with the people and faces that it had before there were papers" {
+  [pearl, nell, ..] = Shift(each(Rota.all), 1).sittings else panic("a shift has several customers")
+  expect pearl.person.name == "Pearl" and nell.person.name == "Nell"
+  expect pearl.faces.map(face => (face.expression, face.tilt))
+    == [(:grin, 4), (:puffed, -7), (:cross_eyed, -6), (:scowl, 8)]
+  expect nell.faces.map(face => (face.expression, face.tilt))
+    == [(:kiss, -2), (:scowl, -7), (:wink, 3), (:smile, 10)]
+}
