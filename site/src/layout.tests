@@ -2,7 +2,7 @@
 import random
 import test_tabs { BoundingBox, BrowserTab, css, open_tab, wait }
 
-import ./playing { send }
+import ./playing { rush, send }
 
 with test_tabs
 
@@ -100,15 +100,7 @@ test "they stay so with a remark, four refills, a timer and the longest advice" 
   tab.set_frame_rate(4)
   tab.click("Start New Year's Eve")
   wait(10s)
-  for _ in 0..3 {
-    send(tab, "Camera", 3s)
-    send(tab, "Developer", 2s)
-    for from in 2..=5 {
-      for key in [from, from + 1] { tab.press("{key}") }
-      wait(2500ms)
-    }
-  }
-
+  for _ in 0..3 { rush(tab) }
   send(tab, "Camera", 3s)
   send(tab, "Developer", 2s)
   for key in ["2", "3"] { tab.press(key) }

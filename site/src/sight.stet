@@ -2,6 +2,8 @@
 import browser
 import page
 
+import ./rules/baths { Bath }
+
 pub var are_timers_hidden = false
 
 // Brings the booth into view, and then follows the timers for as long as the caller's task lasts.
@@ -15,9 +17,11 @@ pub fn watch_timers() {
   window.on_resize(_ => find_timers())
 }
 
-// The four timers are level, so the first one's gauge and reading stand for them all.
+// The four gauges are level, so the first stands for them all. A reading may take one line or two,
+// and a bath that has had its last strip has none.
 fn find_timers() {
-  @are_timers_hidden = not is_in_window(".station .gauge") and not is_in_window(".station .time")
+  @are_timers_hidden = not is_in_window(".station .gauge")
+    and not Bath.all.any(bath => is_in_window("#station-{bath.name} .time"))
 }
 
 fn is_in_window(selector: Str) -> Bool {

@@ -1,7 +1,7 @@
 import random
 import test_tabs { BrowserTab, css, wait }
 
-import ./playing { develop, first_strip_waiting, send }
+import ./playing { develop, first_strip_waiting, rush, send }
 
 with test_tabs
 
@@ -114,6 +114,22 @@ test "the notice is small and in view, and its button brings back the booth and 
   tab.press("1")
   wait(1s)
   expect shows_a_timer(tab, height) and tab.count(css(".clip [data-strip]")) == 1
+}
+
+test "a reading keeps the clock going by itself, though the developer no longer has one" {
+  set_time_limit(120s)
+  tab = first_strip_waiting()
+  tab.resize(1280, 620)
+  wait(45s)
+  for _ in 0..3 { rush(tab) }
+  for station in ["Camera", "Developer", "Developer", "Rinse"] { send(tab, station, 3s) }
+  expect tab.count(css("#station-developer .time")) == 0
+
+  // This leaves the gauges just above the window.
+  wheel(tab, tab.bounding_box(css("#station-rinse .time")).y)
+  wait(1s)
+  expect tab.texts(css("#station-rinse .time")) == ["3.2 s Not yet"]
+  expect tab.bounding_box(css("#station-rinse .gauge")).y < -10.0
 }
 
 fn shows_a_timer(tab: BrowserTab, height: Int) -> Bool {

@@ -7,6 +7,7 @@
   background: linear-gradient(to right, #5b4641 80%, #a5392d 80%);
 }
 
+.blank { background: #5b4641 }
 .safe { position: absolute; inset-block: 0; background: var(--ready) }
 
 .needle {

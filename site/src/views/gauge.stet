@@ -17,4 +17,9 @@ pub view Gauge(soak: Soak, paper: Paper, has_needle: Bool = true) {
   </span>
 }
 
+// The gauge of a bath that has no more strips to come.
+pub view BlankGauge() {
+  <span class="gauge blank"></span>
+}
+
 fn percent_along(ticks: Int, longest: Int) -> Int { min(ticks * span_end / longest, 100) }

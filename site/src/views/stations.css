@@ -35,6 +35,7 @@
 
 /* This is the station's share of the darkroom's picture. */
 .above {
+  position: relative;
   display: flex;
   gap: 2px;
   align-items: center;
@@ -42,7 +43,7 @@
   aspect-ratio: 150 / 440;
 }
 
-:is(.ready, .urgent, .overdue) .above {
+:is(.ready, .urgent, .overdue):not(.lifted) .above {
   background: linear-gradient(transparent 70%, color-mix(in srgb, var(--tone) 30%, transparent));
   box-shadow: 0 -5px var(--tone) inset;
 }
@@ -56,6 +57,21 @@
   line-height: 1.7;
   box-shadow: 0 0 0 2px var(--night);
 }
+
+/* This lies over the empty bath, since a small window has no room for a row. */
+.placard { position: absolute; inset: auto 0 5%; display: grid; justify-content: center }
+
+.placard .next {
+  padding: 0.2em 0.5em;
+  border-radius: 6px;
+  background: #170d0ee6;
+  color: var(--dim);
+  font-size: 0.85rem;
+  line-height: 1.15;
+}
+
+.placard b { display: block }
+.next b { color: var(--cream) }
 
 .name { display: block; padding: 0.55rem 0; font: 700 0.95rem var(--font-heading) }
 kbd { margin-right: 0.4em; vertical-align: 0.1em }
@@ -75,6 +91,7 @@ kbd { margin-right: 0.4em; vertical-align: 0.1em }
 
 .job {
   display: grid;
+  grid-row: 3;
   place-items: center;
   height: 100%;
   border-radius: 6px;
@@ -106,8 +123,9 @@ kbd { margin-right: 0.4em; vertical-align: 0.1em }
   kbd { display: none }
   .name { font: 700 clamp(0.75rem, 2.9cqw, 0.9rem) var(--font-sans) }
   .readout { grid-template-rows: 10px 2.8em 3.6em; padding-inline: 3px; font-size: var(--small-text, 0.7rem) }
+  .placard .next { padding-inline: 3px; font-size: 0.75rem }
   .time { white-space: normal; line-height: 1.2; text-wrap: balance }
-  .time b, .count b { display: block; white-space: nowrap }
+  .time b, .count b, .next b { display: block; white-space: nowrap }
   .foot { align-content: start; height: 3rem; font-size: var(--small-text, 0.7rem) }
 }
 
@@ -116,7 +134,7 @@ kbd { margin-right: 0.4em; vertical-align: 0.1em }
 }
 
 @container (width < 25rem) {
-  .name, .job, .time b { letter-spacing: -0.04em }
+  .name, .job, .next, .time b { letter-spacing: -0.04em }
   .readout { padding-inline: 2px }
   .job { margin-inline: -1px }
   .refills { padding-inline: 0.4rem }

@@ -1,9 +1,11 @@
 // The controls. Each station is one tall button, which covers its part of the darkroom too.
 import ./darkroom { Darkroom }
-import ./gauge { Gauge }
+import ./gauge { BlankGauge, Gauge }
 import /site/src/game
-import /site/src/rules/baths { Bath, Soak, full_strength, seconds }
-import /site/src/rules/strip { Station, Strip }
+import /site/src/rules/baths { Bath, full_strength, seconds }
+import /site/src/rules/papers { Paper }
+import /site/src/rules/readouts { Reading, next_from_camera, reading_at }
+import /site/src/rules/strip { Station }
 import /site/src/words { job_at, progress_word, safe_span }
 
 pub view Stations() {
@@ -13,6 +15,9 @@ pub view Stations() {
       <div class="station" id="station-{station.name}">
         <StationButton station={station}/>
         if station.bath is some(bath) { <StrengthRow bath={bath}/> }
+        if station == :camera and next_from_camera(game.shift) is some(paper) {
+          <p class="foot" id="paper-camera"><Next paper={paper}/></p>
+        }
         if station == :slot {
           <p class="foot refills">"{game.shift.refills.with_noun("refill", "refills")} left"</p>
         }
@@ -23,23 +28,27 @@ pub view Stations() {
 
 view StationButton(station: Station) {
   live job = if game.shift.arm.is_full() { none } else { job_at(game.plan, station) }
-  live strip = game.shift.booth.resting_at(station).first()
+  live reading = if station.bath is some(bath) { reading_at(game.shift, bath) } else { none }
 
   <button
-    class="plain lever {@strip?.progress()?.name else "idle"}"
+    class="plain lever {@reading?.progress()?.name else "idle"}"
+    class.lifted={game.shift.booth.carried()?.station == station}
     aria-label={station.title}
-    aria-describedby="readout-{station.name}"
+    aria-describedby="paper-{station.name} readout-{station.name}"
     on.click={game.order(station)}
   >
     <span class="above">
       for i, order in game.shift.arm.orders key i {
         if order == station { <span class="order">{i + 1}</span> }
       }
+      if @reading is some(reading) { <Placard reading={reading}/> }
     </span>
     <span class="name"><kbd>{Int(station) + 1}</kbd>{station.title}</span>
     <span class="readout" id="readout-{station.name}">
-      if station.bath is some(bath) {
-        <Timer bath={bath} strip={@strip}/>
+      if @reading is some(reading) {
+        <Timer reading={reading}/>
+      } else if station.bath is not none {
+        <BlankGauge/>
       } else {
         count = game.shift.booth.resting_at(station).size
         <span class="count">
@@ -61,17 +70,27 @@ view StationButton(station: Station) {
   </button>
 }
 
-view Timer(bath: Bath, strip: Strip?) {
-  soak = strip?.current_soak()
-  paper = strip?.paper() else :glossy
-  shown = soak else Soak { bath, strength: game.shift.booth.strength(bath) }
-
-  <Gauge soak={shown} paper={paper} has_needle={soak is not none}/>
-  <span class="time">
-    if soak is none {
-      {safe_span(shown, paper)}
+view Placard(reading: Reading) {
+  <span class="placard" id="paper-{reading.soak.bath.name}">
+    if reading.is_in_use {
+      <span class="sr-only">{reading.paper.title}</span>
     } else {
-      <span>"{seconds(shown.ticks)} s "</span><b>{progress_word(shown.progress(paper))}</b>
+      <Next paper={reading.paper}/>
+    }
+  </span>
+}
+
+view Next(paper: Paper) {
+  <span class="next">"Next "<b>{paper.title}</b></span>
+}
+
+view Timer(reading: Reading) {
+  <Gauge soak={reading.soak} paper={reading.paper} has_needle={reading.is_in_use}/>
+  <span class="time">
+    if reading.progress() is some(progress) {
+      <span>"{seconds(reading.soak.ticks)} s "</span><b>{progress_word(progress)}</b>
+    } else {
+      {safe_span(reading.soak, reading.paper)}
     }
   </span>
 }

@@ -1,7 +1,7 @@
 import random
-import test_tabs { css, wait }
+import test_tabs { BrowserTab, css, wait }
 
-import /site/src/playing { first_strip_waiting, send }
+import /site/src/playing { first_strip_waiting, rush, send, start_shift }
 
 with test_tabs
 
@@ -79,4 +79,95 @@ test "however busy the arm is, a station is lit exactly when it would take an or
     expect tab.count(css(".order")) == orders + lit
     if rng.chance(0.1) { wait(500ms) }
   }
+}
+
+// The paper that a station says is next, and its span or its timer.
+fn readout(tab: BrowserTab, station: Station) -> Text {
+  tab.texts(css("#station-{station.name} :is(.next, .time)")).join(", ")
+}
+
+// Crowd 6's Fair begins Sepia, Express, Glossy.
+test "an unused bath shows the next paper's span, and a lifted strip's timer stands still" {
+  tab = start_shift(:fair, 6)
+  expect tab.texts(css(".next b")) == ["Sepia", "Sepia", "Sepia", "Sepia", "Sepia"]
+  expect tab.texts(css(".time")) == ["8.0–14.0 s", "6.0–12.0 s", "10.0–19.0 s", "9.0–18.0 s"]
+  wait(5150ms)
+  send(tab, "Camera", 1s)
+  send(tab, "Developer", 5400ms)
+  send(tab, "Developer", 3400ms)
+  expect tab.count(css(".clip [data-strip]")) == 1 and readout(tab, :developer) == "5.0 s Not yet"
+  expect tab.attribute(css(".needle"), "style") == "left: 28%;"
+
+  send(tab, "Developer", 4s)
+  send(tab, "Developer", 2600ms)
+  expect readout(tab, :developer) == "9.0 s Ready"
+  send(tab, "Rinse", 1s)
+  expect tab.texts(css(".strength"))[..2] == ["96%", "100% strength"]
+  expect readout(tab, :developer) == "Next Express, 4.2–8.0 s"
+  expect tab.count(css("#station-developer .needle")) == 0
+  expect readout(tab, :fixer) == "Next Sepia, 10.0–19.0 s"
+}
+
+test "a wet Sepia narrows its own span in the rinse, and then that of the Express behind it" {
+  tab = first_strip_waiting(crowd: 6, rota: :fair)
+  send(tab, "Camera", 1s)
+  send(tab, "Developer", 9s)
+  tab.click("Developer")
+  send(tab, "Rinse", 8900ms)
+  expect tab.texts(css(".strength"))[..2] == ["96%", "82%"]
+  expect tab.attribute(css("#station-rinse .safe"), "style") == "left: 49%; width: 31%;"
+  for (time, reading) in [
+    (0s, "7.3 s Not yet"),
+    (100ms, "7.4 s Ready"),
+    (4600ms, "12.0 s Hurry!"),
+    (100ms, "12.1 s Too long!"),
+  ] {
+    wait(time)
+    expect readout(tab, :rinse) == reading
+  }
+
+  for station in ["Rinse", "Fixer"] { send(tab, station, 2s) }
+  expect readout(tab, :rinse) == "Next Express, 3.7–7.0 s"
+}
+
+test "the camera names the oldest strip that it has, or else the sitter's" {
+  tab = first_strip_waiting(crowd: 6, rota: :fair)
+  expect readout(tab, :camera) == "Next Sepia"
+  send(tab, "Camera", 1s)
+  expect readout(tab, :camera) == "Next Express"
+  expect readout(tab, :developer) == "Next Sepia, 8.0–14.0 s"
+  wait(22s)
+  expect readout(tab, :camera) == "Next Express"
+  send(tab, "Camera", 1s)
+  expect readout(tab, :camera) == "Next Sepia"
+}
+
+test "a rinse at 46% has a span for Express, and is too weak for the others" {
+  set_time_limit(120s)
+
+  // The first four strips of each of these crowds have 18 drops between them.
+  (crowd, shown) = each(
+    (82, "Next Express, 6.6–7.0 s"),
+    (24, "Next Glossy, Too weak"),
+    (9, "Next Sepia, Too weak"),
+  )
+  tab = start_shift(:new_year, crowd)
+  tab.set_frame_rate(4)
+  wait(10s)
+  for _ in 0..4 { rush(tab) }
+  expect tab.texts(css("#station-rinse .strength")) == ["46%"] and readout(tab, :rinse) == shown
+}
+
+test "a station that the last strip has left shows no paper and no span" {
+  set_time_limit(120s)
+  tab = start_shift(:new_year, 1)
+  tab.set_frame_rate(4)
+  wait(20s)
+  for _ in 0..9 { rush(tab) }
+  for station in ["Camera", "Developer", "Developer", "Rinse", "Rinse", "Fixer"] {
+    send(tab, station, 3s)
+  }
+
+  expect Station.all.filter(station => readout(tab, station) != "") == [:fixer, :dryer]
+  expect tab.count(css(".safe")) == 2 and tab.count(css(".needle")) == 1
 }
