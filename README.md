@@ -49,7 +49,7 @@ The times in the baths are the safe spans when they're fresh.
 - **Who orders what.** Quiet Tuesday is all Glossy. The Fair has three Glossy, two Express and two
   Sepia, and New Year's Eve has four, three and three. They're shuffled for each shift.
 - **Seeing it coming.** The countdown names the sitter's paper. Each paper has a mark, with its own
-  letter and shape, on its strips in the darkroom and on its customers in the line. The camera names the
+  letter and shape, on a strip in a bath or on the arm, and on a customer in the line. The camera names the
   paper that it will give next, after any that's on the arm. An unused bath names the next to enter it,
   with its span at the present strength. Both count customers who have yet to sit. A lifted strip's needle
   and time stay on its bath's gauge until it moves on.

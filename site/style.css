@@ -23,6 +23,8 @@ html {
 body { background: none; color: inherit }
 dialog { background: var(--panel); color: var(--cream) }
 
+.paper-mark { width: 1.3em; height: 1.3em; vertical-align: -0.3em }
+
 .print {
   display: block;
   width: 100%;

@@ -2,14 +2,27 @@
 import random
 import test_tabs { BoundingBox, BrowserTab, css, open_tab, wait }
 
-import ./playing { rush, send }
+import ./playing { first_strip_waiting, rush, send }
 
 with test_tabs
 
 // The parts of a shift that have to be seen together.
 const vital_parts: List<Text> = [
-  ".cubicle", ".countdown", ".scene", ".name", ".station .gauge", ".time", ".count", ".job",
-  ".strength, .foot button", ".refills", ".coach p", ".coach button", ".takings", "header button",
+  ".cubicle",
+  ".countdown",
+  ".scene",
+  ".name",
+  ".station .gauge",
+  ".time",
+  ".count",
+  ".job",
+  ".strength, .foot button",
+  ".refills",
+  ".coach p",
+  ".coach button",
+  ".takings",
+  "header button",
+  "#paper-camera .next",
 ]
 
 fn is_inside(box: BoundingBox, frame: BoundingBox) -> Bool {
@@ -38,7 +51,7 @@ test "a small window shows the whole game, while one strip drips and another wai
   }
 
   expect tab.texts(css(".count")) == ["1 waiting", "0 done"]
-  parts = vital_parts + [".arm", ".clip [data-strip]", ".drop"]
+  parts = vital_parts + [".arm", ".clip [data-strip]", ".drop", ".tag", ".next"]
   expect parts_out_of_view(tab, parts, width, height) == []
 }
 
@@ -57,9 +70,16 @@ fn expect_tidy(tab: BrowserTab, width: Int, height: Int) {
     expect boxes[..i].first_where(other => other.overlaps(box)) is none
   }
 
+  // The baths' papers are named over the picture, and the marks in the line are apart too.
+  labels = tab.bounding_boxes(css(".next, .name, .queue .paper-mark")).map(without_edges)
+  for i, box in labels {
+    expect is_inside(box, booth) and not labels[..i].any(other => other.overlaps(box))
+  }
+
   // A line of 12-pixel text is at least 13 high. Wide windows have always had some that's smaller.
   if width < 960 or height < 620 {
-    expect tab.bounding_boxes(css(".countdown b, .time span")).all(box => box.height >= 13.0)
+    expect tab.bounding_boxes(css(".countdown b, .time span, .next b, .tag text"))
+      .all(box => box.height >= 13.0)
   }
 
   expect tab.bounding_box(css(".cubicle")).height >= 64.0
@@ -90,6 +110,19 @@ test "in any window that's big enough, a shift starts with all its parts in view
   tab = open_tab("/?crowd=1")
   tab.click("Start New Year's Eve")
   expect_tidy_in_any_window(tab)
+}
+
+test "they stay so with the longest countdown, which doesn't move the timers" {
+  set_time_limit(5m)
+  tab = first_strip_waiting(crowd: 21, rota: :new_year)
+  expect tab.texts(css(".countdown")) == ["Lorenzo's Express strip drops in 16 s"]
+  expect_tidy_in_any_window(tab)
+
+  shorter = first_strip_waiting()
+  for (width, height) in [(320, 585), (360, 585), (320, 800), (360, 800), (390, 844)] {
+    for either in [tab, shorter] { either.resize(width, height) }
+    expect tab.bounding_boxes(css(".gauge")) == shorter.bounding_boxes(css(".gauge"))
+  }
 }
 
 test "they stay so with a remark, four refills, a timer and the longest advice" {

@@ -71,7 +71,7 @@ test "carrying on with the timers out of sight leaves the booth on hold" {
   tab.press("p")
   tab.click("Carry on")
   wait(5s)
-  expect tab.texts(css(".countdown")) == ["Nell's strip drops in 30 s"]
+  expect tab.texts(css(".countdown")) == ["Nell's Glossy strip drops in 30 s"]
   expect tab.is_visible("The booth is on hold.")
 }
 

@@ -21,7 +21,8 @@ pub fn reading_at(shift: Shift, bath: Bath) -> Reading? {
   // A bath shows its strip's own paper and soak, which it's judged by, even while it's on the arm.
   claim every strip in shift.booth.strips {
     if strip.station.bath == bath {
-      result == Reading { paper: strip.sitting.paper, soak: strip.soaks[Int(bath)], is_in_use: true }
+      result
+        == Reading { paper: strip.sitting.paper, soak: strip.soaks[Int(bath)], is_in_use: true }
     }
   }
 

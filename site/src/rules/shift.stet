@@ -269,7 +269,7 @@ pub fn Shift.is_over(self) -> Bool {
 }
 
 // What the camera sees. `face` is the one that's being pulled now.
-pub data Pose { person: Person, face: Face, taken: List<Face>, ticks_left: Int }
+pub data Pose { person: Person, paper: Paper, face: Face, taken: List<Face>, ticks_left: Int }
 
 // A customer holds each face for this long after its flash.
 const hold_ticks = 4
@@ -279,16 +279,19 @@ pub fn Shift.pose(self) -> Pose? {
   claim never panics
   claim (result is none) == (@booth.strips.size == @sittings.size)
 
-  // The faces taken so far are the first ones of the strip that will drop next.
+  // It has the paper of the strip that will drop next, and the first of that strip's faces.
   claim if result is some(pose) {
     next = @sittings[@booth.strips.size]
-    pose.person == next.person and every i, face in pose.taken { next.faces.get(i) == face }
+    pose.person == next.person
+      and pose.paper == next.paper
+      and every i, face in pose.taken { next.faces.get(i) == face }
   }
 
   sitting = try @sittings.get(@booth.strips.size)
   spacing = @sitting_ticks() / (faces_per_strip + 1)
   Pose {
     person: sitting.person,
+    paper: sitting.paper,
     face: sitting.faces.get(max(@seated_ticks - hold_ticks, 0) / spacing) else Face {},
     taken: sitting.faces[..@seated_ticks / spacing],
     ticks_left: @sitting_ticks() - @seated_ticks,

@@ -46,7 +46,7 @@ test "the shift waits while a strip is being looked at" {
   tab.click("Look at Pearl's strip")
   wait(1m)
   tab.press("escape")
-  expect tab.texts(css(".countdown")) == ["Nell's strip drops in 9 s"]
+  expect tab.texts(css(".countdown")) == ["Nell's Glossy strip drops in 9 s"]
   wait(2s)
-  expect tab.texts(css(".countdown")) == ["Nell's strip drops in 7 s"]
+  expect tab.texts(css(".countdown")) == ["Nell's Glossy strip drops in 7 s"]
 }

@@ -1,5 +1,6 @@
 // The picture of the booth's insides: six stations side by side, and the arm on its rail.
 import ./fittings { Backdrop, CameraRack, Chute, DryerBack, DryerFront, TankBack, TankFront }
+import /site/src/art/mark { Mark }
 import /site/src/art/print { BlankPaper, Print, print_id }
 import /site/src/game
 import /site/src/rules/arm { full_depth, steps_between_stations }
@@ -25,7 +26,7 @@ pub view Darkroom() {
       </g>
     }
     <Carriage/>
-    // The liquids are drawn last, so that a strip is seen to sink into them.
+    // The liquids are drawn over the strips, which are seen to sink into them, but under the marks.
     for station in Station.all {
       bath = station.bath else continue
       strength = game.shift.booth.strength(bath)
@@ -34,6 +35,9 @@ pub view Darkroom() {
           <DryerFront strength={strength}/>
         } else {
           <TankFront bath={bath} strength={strength}/>
+        }
+        for strip in game.shift.booth.resting_at(station) {
+          <g class="tag" data-bath={bath.name}><Mark paper={strip.paper()}/></g>
         }
       </g>
     }
@@ -56,18 +60,18 @@ view RestingStrips(station: Station, booth: Booth) {
 
   if station == :slot {
     if strips.last() is some(strip) {
-      <g key={strip.number} class="leaving"><Paper strip={strip}/></g>
+      <g key={strip.number} class="leaving"><HangingStrip strip={strip}/></g>
     }
   } else {
     // Only the camera has more than one, and they fan out behind the oldest.
     for i, strip in reverse strips {
-      <g transform="rotate({-3 * min(i, 5)} 0 170)"><Paper strip={strip}/></g>
+      <g transform="rotate({-3 * min(i, 5)} 0 170)"><HangingStrip strip={strip}/></g>
     }
   }
 }
 
 // A strip as it would look if it were taken out now. It hangs from the middle of its top edge.
-view Paper(strip: Strip) {
+view HangingStrip(strip: Strip) {
   <g data-strip={strip.number} transform="scale(0.38) translate(-56 0)">
     if strip.station == :camera {
       <g class="unprocessed"><BlankPaper/></g>
@@ -91,11 +95,12 @@ view Carriage() {
     <path class="sleeve" d="M0 30v{@reach / 2.0 + 10.0}"/>
     <g class="clip" transform="translate(0 {carried_y + @reach})">
       if game.shift.booth.carried() is some(strip) {
-        <Paper strip={strip}/>
+        <HangingStrip strip={strip}/>
+        <g class="tag"><Mark paper={strip.paper()}/></g>
         <g class="drops">
           <Drops
             count={game.shift.booth.drops()}
-            from={strip.station}
+            strip={strip}
             are_falling={game.shift.arm.is_resting()}
           />
         </g>
@@ -114,11 +119,11 @@ view Carriage() {
 
 fn part_way(now: Int, next: Int) -> F64 { F64(now) + F64(next - now) * game.tick_fraction }
 
-view Drops(count: Size, from: Station, are_falling: Bool) {
+view Drops(count: Size, strip: Strip, are_falling: Bool) {
   for i in 0..count {
-    <g transform="translate({9 * i - 18} 171)">
+    <g transform="translate({9 * i - 9 * (strip.paper().drops - 1) / 2} 171)">
       <path
-        class="drop drop-{from.name}"
+        class="drop drop-{strip.station.name}"
         class.falling={are_falling and i == count - 1}
         d="M0-2Q9 12 0 12Q-9 12 0-2Z"
       />

@@ -48,3 +48,17 @@ test "each liquid is as murky as its own bath is weak" {
   expect tab.attribute(css(".liquid-rinse ~ .murk"), "opacity") == "0.25"
   expect tab.attribute(css(".liquid-fixer ~ .murk"), "opacity") == "0"
 }
+
+test "each strip has its own paper's mark and drops, whatever else is in the booth" {
+  // This Fair begins Sepia, Express.
+  tab = first_strip_waiting(crowd: 6, rota: :fair)
+  wait(22s)
+  for station in ["Camera", "Developer"] { send(tab, station, 2s) }
+  send(tab, "Developer", 800ms)
+  expect tab.texts(css(".clip .tag text")) == ["S"] and tab.count(css(".drop")) == 6
+  for station in ["Rinse", "Camera", "Developer"] { send(tab, station, 2s) }
+  expect tab.texts(css("[data-bath=developer] text")) == ["E"]
+  send(tab, "Developer", 800ms)
+  expect tab.texts(css(".clip .tag text")) == ["E"] and tab.count(css(".drop")) == 3
+  expect tab.texts(css("[data-bath=rinse] text")) == ["S"]
+}

@@ -49,7 +49,7 @@ p { margin: 0 }
 
 .flash { position: absolute; inset: 0; background: #fff; opacity: 0 }
 
-.sitting { display: grid; gap: 0.5rem; align-content: space-between; min-width: 0 }
+.sitting { display: grid; grid-template-columns: minmax(0, 1fr); gap: 0.5rem; align-content: space-between; min-width: 0 }
 
 .taken { display: grid; grid-template-columns: repeat(4, minmax(0, 4.5rem)); gap: 6px; margin: 0; padding: 0 }
 
@@ -64,11 +64,15 @@ p { margin: 0 }
   color: #9cc7c1;
 }
 
-.queue { display: flex; align-items: center; height: 1.9rem; padding-left: 0.95rem; white-space: nowrap }
+.queue { display: flex; align-items: center; height: 2.5rem; white-space: nowrap }
 .head { flex: none; overflow: hidden; width: 3rem; border-radius: 50% }
-.queue .head { width: 1.9rem; margin-left: -0.95rem; border: 2px solid #174649 }
-.length { margin-left: 0.4rem; color: #b5d8d2 }
-.length:first-child { margin-left: -0.95rem }
+
+/* In a long line the heads overlap, and the marks under them never do. */
+.place { position: relative; flex: 0 1 1.9rem; min-width: 0.95rem; height: 100% }
+.place .head { position: absolute; width: 1.9rem; border: 2px solid #174649 }
+.place > :global(.paper-mark) { position: absolute; bottom: 0; width: 100%; height: 1.15rem }
+.length { color: #b5d8d2 }
+.place + .length { margin-left: 1.1rem }
 
 .latest {
   display: grid;
@@ -121,6 +125,11 @@ small { display: block; color: #5e463b }
   .latest { height: 2.5rem }
   .reaction { padding-block: 0 }
   small { font-size: 0.75rem }
+}
+
+/* Here only some countdowns take two lines, and the timers below mustn't move when one does. */
+@media (width < 22.5rem), (width < 25rem) and (height >= 50rem) {
+  .countdown { min-height: 2.4em; line-height: 1.2 }
 }
 
 /* The top bar lies over the padding. */

@@ -1,10 +1,11 @@
 // The other side of the wall: the customer behind the curtain, the queue, and the latest verdict.
+import /site/src/art/mark { MarkPicture }
 import /site/src/art/portrait { Snapshot }
 import /site/src/game
 import /site/src/rules/baths { ticks_per_second }
 import /site/src/rules/look { Grade }
 import /site/src/rules/pay { dollars, pay_for }
-import /site/src/rules/people { Expression, Face, faces_per_strip }
+import /site/src/rules/people { Expression, Face, Sitting, faces_per_strip }
 import /site/src/rules/shift { Pose }
 import /site/src/rules/strip { Strip }
 import /site/src/words { remark }
@@ -30,7 +31,7 @@ pub view Front() {
       <p class="countdown">
         if @pose is some(pose) {
           <b>{pose.person.name}</b>
-          "'s strip drops in {pose.ticks_left.ceil_div(ticks_per_second)} s"
+          "'s {pose.paper.title} strip drops in {pose.ticks_left.ceil_div(ticks_per_second)} s"
         } else {
           "That was the last customer."
         }
@@ -62,13 +63,18 @@ view Cubicle(pose: Pose?) {
 }
 
 view Queue() {
-  live people = game.shift.queue().map(sitting => sitting.person)
+  live sittings: List<Sitting> = game.shift.queue()
 
   <p class="queue">
-    for person in @people key person.name {
-      <span class="head" aria-hidden="true"><Snapshot person={person} face={Face {}}/></span>
+    for sitting in @sittings key sitting.person.name {
+      <span class="place">
+        <span class="head" aria-hidden="true">
+          <Snapshot person={sitting.person} face={Face {}}/>
+        </span>
+        <MarkPicture paper={sitting.paper}/>
+      </span>
     }
-    <span class="length">"{@people.size} in line"</span>
+    <span class="length">"{@sittings.size} in line"</span>
   </p>
 }
 
