@@ -1,23 +1,19 @@
 // Checks the pixels of prints, so that a flaw can't be named and yet not show.
 import ./pixels/bitmap { Pixel, distance, draw_all, percent_changed }
 import ./pixels/diagnosis { diagnose }
+import ./pixels/prints { frame_of, on_each_paper, svg_of }
 import /site/src/art/portrait { Portrait }
-import /site/src/art/print { PrintPicture }
-import /site/src/rules/look { Fault, Flaw, Look }
+import /site/src/rules/look { Fault, Flaw }
 import /site/src/rules/people { Expression, Face, Person, Sitting, crowd }
 
 fn main() -> u8 {
   sittings = crowd(1, 4)
-  problems = sittings.flat_map(check_each_flaw)
-    + check_pairs_of_flaws(sittings[0])
+  problems = sittings.flat_map(on_each_paper).flat_map(check_each_flaw)
+    + on_each_paper(sittings[0]).flat_map(check_pairs_of_flaws)
     + check_frames(sittings[0])
     + check_expressions(sittings[0].person)
   for problem in problems { Console.print(problem) }
   if problems.is_empty() { 0 } else { 1 }
-}
-
-fn svg_of(sitting: Sitting, flaws: List<Flaw>) -> Text {
-  PrintPicture.html(sitting, Look { flaws }, 1).xml()
 }
 
 // Even the slightest flaw can be told from the other seven, and a worse one shows more.
@@ -28,7 +24,7 @@ fn check_each_flaw(sitting: Sitting) -> List<Text> {
 
   var problems = List<Text>()
   for i, flaw in flaws {
-    strip = "{sitting.person.name}'s strip, {flaw.fault.name} by {flaw.severity},"
+    strip = "{sitting.person.name}'s {sitting.paper.title}, {flaw.fault.name} by {flaw.severity},"
     seen = diagnose(bitmaps[i], perfect)
     if seen != flaw.fault { problems.push("{strip} looks {seen?.name else "unharmed"}.") }
     if flaw.severity > 1 and distance(bitmaps[i], perfect) <= distance(bitmaps[i - 1], perfect) {
@@ -55,7 +51,7 @@ fn check_pairs_of_flaws(sitting: Sitting) -> List<Text> {
     for (one, other) in [(a, b), (b, a)] {
       if percent_changed(together[i], alone[one]) < 2.0 {
         problems.push(
-          "A {flaws[one].fault.name} strip doesn't show that it's {flaws[other].fault.name} too."
+          "A {flaws[one].fault.name} {sitting.paper.title} doesn't show that it's {flaws[other].fault.name} too."
         )
       }
     }
@@ -69,11 +65,7 @@ fn exposure(person: Person, face: Face, top: Int) -> Text {
   "<g transform='translate(6 {top})'>{Portrait.html(person, face).xml()}</g>"
 }
 
-fn frame_of(bitmap: [Pixel], top: Int) -> List<Pixel> {
-  bitmap.filter(pixel => 6 <= pixel.x < 106 and top <= pixel.y < top + 100)
-}
-
-// A perfect strip shows just what the camera saw, from the top down.
+// A perfect Glossy shows just what the camera saw, from the top down.
 fn check_frames(sitting: Sitting) -> List<Text> {
   tops = [6, 112, 218, 324]
   exposures = List.filled_by(tops.size, i => exposure(sitting.person, sitting.faces[i], tops[i]))

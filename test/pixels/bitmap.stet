@@ -9,7 +9,7 @@ import /site/src/art/print { print_height, print_width }
 const pixel_reader: Str = embed "read_pixels.html"
 
 // Each color goes from 0 to 255.
-pub data Pixel { x: Int, y: Int, red: Int, green: Int, blue: Int }
+pub data Pixel { x: Int, y: Int, red: Int, green: Int, blue: Int, is_solid: Bool }
 
 pub fn Pixel.lightness(self) -> Int { (@red + @green + @blue) / 3 }
 
@@ -73,5 +73,6 @@ fn decode(line: Str) -> Bitmap {
     red: bytes[4 * i],
     green: bytes[4 * i + 1],
     blue: bytes[4 * i + 2],
+    is_solid: bytes[4 * i + 3] == 255,
   })
 }

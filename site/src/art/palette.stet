@@ -1,8 +1,15 @@
 // The colors that portraits are painted in.
+import /site/src/rules/papers { Paper }
 import /site/src/rules/people { Person, shade_count }
 
 pub const ink: Literal = "#2a1a17"
-pub const paper: Literal = "#fbf5e6"
+pub const ivory: Literal = "#fbf5e6"
+
+pub table card_color(paper: Paper) -> Literal {
+  :glossy  => ivory
+  :express => "#fafafa"
+  :sepia   => "#fcedc8"
+}
 
 const skins: [Literal; shade_count] = [
   "#f9d9bf", "#f0bf98", "#dea476", "#c4875a", "#a06a45", "#7f5136",

@@ -1,9 +1,10 @@
 // The marks that each flaw leaves on top of a print.
 import random
 
-import ./palette { paper }
+import ./palette { card_color }
 import ./print { print_height, print_width }
 import /site/src/rules/look { Flaw, worst_severity }
+import /site/src/rules/papers { Paper }
 
 // How strongly a flaw is drawn, from 0 to 1. Even the slightest gets a quarter, to be seen.
 pub fn intensity(severity: Int) -> F64 {
@@ -11,10 +12,10 @@ pub fn intensity(severity: Int) -> F64 {
 }
 
 // `seed` places the streaks and the thumbprint, and `id` is the print's.
-pub view Stain(flaw: Flaw, seed: Int, id: Int) {
+pub view Stain(flaw: Flaw, paper: Paper, seed: Int, id: Int) {
   <g data-fault={flaw.fault.name} opacity={intensity(flaw.severity)}>
     match flaw.fault {
-      :pale => <Wash color={paper} opacity={1.0}/>
+      :pale => <Wash color={card_color(paper)} opacity={1.0}/>
       :muddy => <Wash color="#2e1d09" opacity={0.88}/>
       :bleached => <Wash color="#f6efb4" opacity={0.6}/>
       :warped => <Wash color="#bfe3ee" opacity={0.2}/>

@@ -1,5 +1,5 @@
 // What a customer looks like from one flash to the next: hair, hat, clothes and extras.
-import ./palette { cloth_of, hair_of, ink, paper }
+import ./palette { cloth_of, hair_of, ink, ivory }
 import /site/src/rules/people { Hair, Person }
 
 const gold: Literal = "#f4c542"
@@ -58,19 +58,19 @@ pub view Clothes(person: Person) {
     :stripes => <path
       d="M21 89Q50 94 79 89M14 96Q50 101 86 96"
       fill="none"
-      stroke={paper}
+      stroke={ivory}
       stroke-width="2.8"
     />
     :roll_neck => <path d="M39 76Q50 81 61 76L62 86Q50 92 38 86Z" fill={cloth_of(person)}/>
     :pearls => <path
       d="M37 83Q50 104 63 83"
       fill="none"
-      stroke={paper}
+      stroke={ivory}
       stroke-width="3.8"
       stroke-dasharray="0 4.2"
     />
     :bow_tie => {
-      <path d="M40 80L50 86L60 80L56 104H44Z" fill={paper}/>
+      <path d="M40 80L50 86L60 80L56 104H44Z" fill={ivory}/>
       <path d="M41 83L59 92V83L41 92Z" fill={gold}/>
     }
   }

@@ -39,7 +39,8 @@ li button:focus-visible { outline: 3px solid #6d2420; outline-offset: 5px }
   font: italic 1.5rem var(--font-heading);
 }
 
-.taped { position: relative; display: block; rotate: -1.2deg; box-shadow: 0 3px 8px #0006 }
+.taped { position: relative; display: block; rotate: -1.2deg }
+.taped :global(.print) { filter: drop-shadow(0 3px 4px #0006) }
 li:nth-child(even) .taped { rotate: 1deg }
 li:nth-child(3n) .taped { rotate: 0.2deg }
 

@@ -74,7 +74,7 @@ view RestingStrips(station: Station, booth: Booth) {
 view HangingStrip(strip: Strip) {
   <g data-strip={strip.number} transform="scale(0.38) translate(-56 0)">
     if strip.station == :camera {
-      <g class="unprocessed"><BlankPaper/></g>
+      <g class="unprocessed"><BlankPaper paper={strip.paper()}/></g>
       <text class="pencil" transform="translate(40 225) rotate(90)">
         {strip.sitting.person.name}
       </text>
