@@ -32,15 +32,16 @@ test "an album outlasts a reload, with its verdicts, pay, close-ups and files" {
   expect close_up(tab, "Nell") == in_play
   expect tab.downloads().map(file => file.name) == ["Nell.svg", "Nell.svg"]
   for button in ["Look at Pearl's strip", "Next strip"] { tab.click(button) }
-  expect tab.texts(css(".figures"))[0] == "Developer 12.0 s at 98% 6.2–10.0 s"
+  expect tab.texts(css(".figures"))[0] == "Developer 12.0 s at 98% Safe 6.2–10.0 s"
 }
 
-// Each strip's customer, faces in their order, verdict and pay.
+// Each strip's customer, faces in their order, paper, verdict and pay.
 fn album_on_show(tab: BrowserTab) -> List<Text> {
+  papers = tab.texts(css(".album .paper"))
   captions = tab.texts(css(".caption"))
   List.filled_by(
     captions.size,
-    i => tab.name_of(css(".album li:nth-child({i + 1}) .print")) + ", " + captions[i],
+    i => tab.name_of(css(".album li:nth-child({i + 1}) .print")) + ", {papers[i]}, {captions[i]}",
   )
 }
 
@@ -144,6 +145,24 @@ fn saved_album(rota: Rota) -> Text {
     + `{"bath":"rinse","ticks":50},{"bath":"fixer","ticks":90},{"bath":"dryer","ticks":80}]}]}`
 }
 
+test "an album from before there were papers opens as Glossy, whatever its customer orders now" {
+  // This is in the form that the page wrote then. Pearl now orders Express at crowd 1's Fair.
+  album = `{"rota":"fair","strips":[{"number":1,"sitting":{"person":{"name":"Pearl","hair":"curls",`
+    + `"extra":"cat_eyes","hat":"bare","outfit":"stripes","skin":2,"hair_color":5,"cloth":4,`
+    + `"jaw":5},"faces":[{"expression":"grin","tilt":4},{"expression":"puffed","tilt":-7},`
+    + `{"expression":"cross_eyed","tilt":-6},{"expression":"scowl","tilt":8}]},"station":"slot",`
+    + `"soaks":[{"bath":"developer","ticks":120,"strength":100},`
+    + `{"bath":"rinse","ticks":50,"strength":100},{"bath":"fixer","ticks":90,"strength":100},`
+    + `{"bath":"dryer","ticks":80,"strength":100}],"age":669}]}`
+  tab = open_blank_tab()
+  tab.store(:local, "album/fair", album)
+  tab.visit("/?crowd=1")
+  tab.click(offer(:fair))
+  expect tab.texts(css(".paper, .caption")) == ["Glossy", "Muddy $0.42"]
+  (_, file) = close_up(tab, "Pearl")
+  expect file is some(svg) and svg.contains(`data-fault="muddy"`) and not svg.contains("tones-")
+}
+
 fn tab_with_albums() -> BrowserTab {
   tab = open_blank_tab()
   tab.store(:local, "is_muted", "true")
@@ -169,7 +188,7 @@ test "looking at an album starts no shift and changes no record, though it paid 
   tab.click(offer(:tuesday))
   wait(1m)
   expect album_on_show(tab)
-    == ["Perfect strip of Otis: a wink, a gasp, a kiss, a grin, Perfect $0.90"]
+    == ["Perfect strip of Otis: a wink, a gasp, a kiss, a grin, Glossy, Perfect $0.90"]
   expect tab.count(css(".booth")) == 0
   tab.click("Back to the shifts")
   expect tab.stored_keys(:local).map(key => tab.stored(:local, key)) == before

@@ -23,6 +23,7 @@ test "an album that no shift could have made can't be read" {
     (`"station":"slot"`, `"station":"dryer"`),
     (`"bath":"rinse"`, `"bath":"fixer"`),
     (`"strength":100`, `"strength":0`),
+    (`"paper":"glossy"`, `"paper":"matte"`),
     (`"ticks":`, `"ticks":-`),
     (`"skin":`, `"skin":6`),
     (`"tilt":-`, `"tilt":-90000000000000000`),

@@ -54,6 +54,7 @@ li:nth-child(3n) .taped { rotate: 0.2deg }
   box-shadow: 0 1px 2px #0003;
 }
 
-.caption { display: block; margin-top: 0.7rem; font-size: 0.85rem; text-align: center }
+.paper, .caption { display: block; font-size: 0.85rem; text-align: center }
+.paper { margin-top: 0.7rem; font-family: var(--font-heading); font-style: italic }
 .grade-perfect { color: #14562d }
 .grade-spoiled { color: #8d1a12 }

@@ -51,6 +51,7 @@ view Entry(strip: Strip) {
   <span class="taped">
     <PrintPicture sitting={strip.sitting} look={look} id={print_id(:album, strip.number)}/>
   </span>
+  <span class="paper">{strip.paper().title}</span>
   <span class="caption">
     <b class="grade-{look.grade().name}">{look.verdict()}</b>" {dollars(pay_for(strip))}"
   </span>

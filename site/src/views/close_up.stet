@@ -76,6 +76,7 @@ view Report(strip: Strip) {
     <p class="receipt">
       "Waited {seconds(strip.age)} s, and paid {dollars(pay_for(strip))} for a {look.grade().name} strip."
     </p>
+    <h3>"{strip.paper().title} paper"</h3>
     <ol>
       for soak in strip.soaks { <SoakLine soak={soak} paper={strip.paper()}/> }
     </ol>
@@ -86,7 +87,10 @@ view SoakLine(soak: Soak, paper: Paper) {
   <li>
     <p class="figures">
       <span><b>{soak.bath.title}</b>" {seconds(soak.ticks)} s at {soak.strength}% "</span>
-      <small>{safe_span(soak, paper)}</small>
+      <small>
+        if soak.has_safe_span(paper) { "Safe " }
+        {safe_span(soak, paper)}
+      </small>
     </p>
     <Gauge soak={soak} paper={paper}/>
     for flaw in flaws_of(soak, paper) { <p class="cause">{flaw.fault.cause}</p> }
