@@ -1,4 +1,5 @@
 // The end of a shift, which is shown above its album.
+import ./ledger { Ledger }
 import /site/src/game
 import /site/src/records
 import /site/src/rules/look { Grade }
@@ -23,6 +24,7 @@ pub view Summary() {
       <button on.click={game.start(rota)}>"Work it again"</button>
       <button class="primary" on.click={game.leave()}>"Choose a shift"</button>
     </div>
+    <Ledger shift={game.shift}/>
   </section>
 }
 
