@@ -23,9 +23,9 @@ html {
 body { background: none; color: inherit }
 dialog { background: var(--panel); color: var(--cream) }
 
-:has(> table) { margin-inline: 0; padding-inline: 0 }
-th, td { border-color: var(--edge); background: var(--panel) }
-th { color: var(--dim) }
+.dark :has(> table) { margin-inline: 0; padding-inline: 0 }
+.dark table :is(th, td) { background: var(--panel) }
+.dark table th { color: var(--dim) }
 
 .paper-mark { width: 1.3em; height: 1.3em; vertical-align: -0.3em }
 

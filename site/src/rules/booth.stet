@@ -8,7 +8,7 @@ import ./strip { Station, Strip, following }
 // A strip's drops fall one by one while the arm rests, and each one that's left takes some of the
 // next bath's strength.
 pub const loss_per_drop = 3
-const ticks_per_drop = 3
+pub const ticks_per_drop = 3
 
 // What the clip does when it's lowered at a station.
 pub type Move = lift | put_back | pass_on

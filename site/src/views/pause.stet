@@ -2,6 +2,7 @@
 import widgets/dialog
 import widgets/shortcuts
 
+import ./paper_table { PaperTable }
 import /site/src/game
 import /site/src/keys
 
@@ -14,6 +15,7 @@ pub view Pause() {
   >
     <h2>"Tea break"</h2>
     <p>"The baths and the customers are all on hold."</p>
+    <PaperTable/>
     <shortcuts.Sheet class="wide-only" commands={keys.commands}/>
     <footer>
       <button on.click={game.finish()}>"End the shift now"</button>

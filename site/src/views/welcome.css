@@ -45,6 +45,10 @@ li b, li::marker { color: var(--cream); font-weight: 700 }
 .ticket small { color: #45302a }
 .stub { padding-top: 0.4rem; border-top: 2px dotted #0005; font-weight: 700 }
 
+section { grid-column: 1 / -1; min-width: 0; padding: 1rem 1.2rem; border-radius: 16px; background: var(--panel) }
+h2 { margin: 0; font: 700 1.15rem var(--font-heading) }
+section > p { margin: 0.2rem 0 0.5rem; color: var(--dim) }
+
 /* The samples are pegged to a line. */
 .samples {
   display: grid;

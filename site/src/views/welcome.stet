@@ -4,6 +4,7 @@ import /site/src/art/print { PrintPicture, print_id }
 import /site/src/game
 import /site/src/records
 import /site/src/rules/pay { dollars }
+import ./paper_table { PaperTable }
 import ./summary { Stars }
 import /site/src/rules/baths { Soak, ticks_per_second }
 import /site/src/rules/look { Look }
@@ -36,6 +37,11 @@ pub view Welcome() {
         for rota in Rota.all { <Offer rota={rota}/> }
       </div>
     </div>
+    <section aria-labelledby="papers-title">
+      <h2 id="papers-title">"Three papers, each with its own times"</h2>
+      <p>"Quiet Tuesday is all Glossy. On the busy shifts, see what's coming and plan for it."</p>
+      <PaperTable/>
+    </section>
   </div>
 }
 
