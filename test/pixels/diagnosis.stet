@@ -47,9 +47,7 @@ pub fn diagnose(print: [Pixel], perfect: [Pixel]) -> Fault? {
   if color_left < contrast_left - 0.08 { :bleached } else { :pale }
 }
 
-fn is_on_edge(pixel: Pixel, edge: Int) -> Bool {
-  pixel.x == edge and 10 < pixel.y < 440
-}
+fn is_on_edge(pixel: Pixel, edge: Int) -> Bool { pixel.x == edge and 10 < pixel.y < 440 }
 
 fn is_between_middle_frames(pixel: Pixel) -> Bool { 40 < pixel.x < 70 and pixel.y == 215 }
 

@@ -1,11 +1,17 @@
 // Where a shift's money went.
 import ./papers { Paper, by_paper }
-import ./pay { best_pay, best_tip, pay_for, takings, tip }
+import ./pay { best_pay, best_tip, pay_for, tip }
+import ./people { Sitting }
 import ./shift { Shift, demand }
 import ./strip { Strip }
 
 // Some possible takings, split into four amounts of cents.
-pub data Account { taken: Int, lost_to_waiting: Int, lost_to_flaws: Int, not_delivered: Int }
+pub data Account {
+  taken: Int = 0,
+  lost_to_waiting: Int = 0,
+  lost_to_flaws: Int = 0,
+  not_delivered: Int,
+}
 
 spec fn Account.splits(self, possible: Int) -> Bool {
   @taken >= 0
@@ -16,6 +22,11 @@ spec fn Account.splits(self, possible: Int) -> Bool {
 }
 
 fn waiting_loss(strip: Strip) -> Int {
+  // It's a cent for each second too long, for as long as the tip shrinks, even on a spoiled strip.
+  spec seconds_late = max(strip.age - by_paper(strip.sitting.paper, 500, 450, 750), 0) / 10
+  spec is_perfect_express = strip.sitting.paper == :express and strip.look().flaws.is_empty()
+  claim result == min(seconds_late, if is_perfect_express { 40 } else { 50 })
+
   best_tip - tip(strip.paper(), strip.look().grade(), strip.age)
 }
 
@@ -26,22 +37,55 @@ fn flaws_loss(strip: Strip) -> Int {
   best_pay(strip.paper()) - pay_for(strip) - waiting_loss(strip)
 }
 
+spec fn on_paper(strips: [Strip], paper: Paper) -> [Strip] {
+  strips.filter(strip => strip.sitting.paper == paper)
+}
+
 pub fn account_for(shift: Shift, paper: Paper) -> Account {
   claim result.splits(demand(shift.rota, paper) * by_paper(paper, 100, 80, 120))
 
+  // Each amount comes from this paper's own strips, and what's left is lost to flaws.
+  spec own = on_paper(shift.album(), paper)
+  claim result.taken == own.sum(pay_for)
+  claim result.lost_to_waiting == own.sum(waiting_loss)
+  claim result.not_delivered
+    == (demand(shift.rota, paper) - own.size) * by_paper(paper, 100, 80, 120)
+
   delivered = shift.album().filter(strip => strip.paper() == paper)
-  Account {
-    taken: takings(delivered),
-    lost_to_waiting: delivered.sum(waiting_loss),
-    lost_to_flaws: delivered.sum(flaws_loss),
-    not_delivered: (demand(shift.rota, paper) - delivered.size) * best_pay(paper),
+  prove delivered == on_paper(shift.album(), paper)
+  proof only_orders_are_delivered(shift.booth.strips, shift.sittings, paper)
+  settle(delivered, paper, demand(shift.rota, paper))
+}
+
+// At first nothing is delivered, and each strip moves its share to the other three amounts.
+fn settle(delivered: [Strip], paper: Paper, ordered: Size) -> Account {
+  proved require delivered.size <= ordered and every strip in delivered { strip.paper() == paper }
+  claim result.splits(ordered * best_pay(paper))
+  claim result.taken == delivered.sum(pay_for)
+  claim result.lost_to_waiting == delivered.sum(waiting_loss)
+  claim result.not_delivered == (ordered - delivered.size) * best_pay(paper)
+
+  var account = Account { not_delivered: ordered * best_pay(paper) }
+  for i, strip in delivered {
+    invariant account.splits(ordered * best_pay(paper))
+    invariant account.taken == delivered[..i].sum(pay_for)
+    invariant account.lost_to_waiting == delivered[..i].sum(waiting_loss)
+    invariant account.not_delivered == (ordered - i) * best_pay(paper)
+
+    account.taken += pay_for(strip)
+    account.lost_to_waiting += waiting_loss(strip)
+    account.lost_to_flaws += flaws_loss(strip)
+    account.not_delivered -= best_pay(paper)
   }
+
+  account
 }
 
 pub fn total_account(shift: Shift) -> Account {
   claim result.splits(100 * shift.rota.customers)
-  claim result.taken == takings(shift.album())
+  claim result.taken == shift.album().sum(pay_for)
 
+  proof papers_add_up(shift.album())
   accounts = Paper.all.map(paper => account_for(shift, paper))
   Account {
     taken: accounts.sum(account => account.taken),
@@ -49,4 +93,21 @@ pub fn total_account(shift: Shift) -> Account {
     lost_to_flaws: accounts.sum(account => account.lost_to_flaws),
     not_delivered: accounts.sum(account => account.not_delivered),
   }
+}
+
+proof fn only_orders_are_delivered(strips: [Strip], sittings: [Sitting], paper: Paper) {
+  require strips.size <= sittings.size and every i, strip in strips { strip.sitting == sittings[i] }
+  claim on_paper(strips.filter(strip => strip.station == :slot), paper).size
+    <= sittings.count(sitting => sitting.paper == paper)
+
+  if not strips.is_empty() { only_orders_are_delivered(strips[1..], sittings[1..], paper) }
+}
+
+proof fn papers_add_up(strips: [Strip]) {
+  claim strips.sum(pay_for)
+    == on_paper(strips, :glossy).sum(pay_for)
+      + on_paper(strips, :express).sum(pay_for)
+      + on_paper(strips, :sepia).sum(pay_for)
+
+  if not strips.is_empty() { papers_add_up(strips[1..]) }
 }

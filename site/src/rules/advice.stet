@@ -45,6 +45,8 @@ pub fn advise(shift: Shift) -> Advice {
 }
 
 fn next_step(shift: Shift) -> Advice {
+  claim if result.station() is some(to) { shift.plan().can_follow([to]) }
+
   booth = shift.plan()
   if booth.carried() is some(strip) { return advise_carrying(booth, strip) }
 
