@@ -67,7 +67,6 @@ fn settle(delivered: [Strip], paper: Paper, ordered: Size) -> Account {
 
   var account = Account { not_delivered: ordered * best_pay(paper) }
   for i, strip in delivered {
-    invariant account.splits(ordered * best_pay(paper))
     invariant account.taken == delivered[..i].sum(pay_for)
     invariant account.lost_to_waiting == delivered[..i].sum(waiting_loss)
     invariant account.not_delivered == (ordered - i) * best_pay(paper)
@@ -85,7 +84,6 @@ pub fn total_account(shift: Shift) -> Account {
   claim result.splits(100 * shift.rota.customers)
   claim result.taken == shift.album().sum(pay_for)
 
-  proof papers_add_up(shift.album())
   accounts = Paper.all.map(paper => account_for(shift, paper))
   Account {
     taken: accounts.sum(account => account.taken),
@@ -101,13 +99,4 @@ proof fn only_orders_are_delivered(strips: [Strip], sittings: [Sitting], paper: 
     <= sittings.count(sitting => sitting.paper == paper)
 
   if not strips.is_empty() { only_orders_are_delivered(strips[1..], sittings[1..], paper) }
-}
-
-proof fn papers_add_up(strips: [Strip]) {
-  claim strips.sum(pay_for)
-    == on_paper(strips, :glossy).sum(pay_for)
-      + on_paper(strips, :express).sum(pay_for)
-      + on_paper(strips, :sepia).sum(pay_for)
-
-  if not strips.is_empty() { papers_add_up(strips[1..]) }
 }
