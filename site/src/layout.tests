@@ -53,6 +53,16 @@ test "a small window shows the whole game, while one strip drips and another wai
   expect tab.texts(css(".count")) == ["1 waiting", "0 done"]
   parts = vital_parts + [".arm", ".clip [data-strip]", ".drop", ".tag", ".next"]
   expect parts_out_of_view(tab, parts, width, height) == []
+  expect_marks_on_strips(tab)
+}
+
+// A mark touches its strip, hides little of it, and isn't cut off by the edge of the picture.
+fn expect_marks_on_strips(tab: BrowserTab) {
+  for mark in tab.bounding_boxes(css(".tag")) {
+    strips = tab.bounding_boxes(css("[data-strip]"))
+    expect strips.any(strip => strip.overlaps(mark) and mark.height < strip.height / 3.0)
+    expect is_inside(mark, tab.bounding_box(css(".scene")))
+  }
 }
 
 fn expect_tidy(tab: BrowserTab, width: Int, height: Int) {
@@ -75,6 +85,8 @@ fn expect_tidy(tab: BrowserTab, width: Int, height: Int) {
   for i, box in labels {
     expect is_inside(box, booth) and not labels[..i].any(other => other.overlaps(box))
   }
+
+  if tab.count(css(".tag")) > 0 { expect_marks_on_strips(tab) }
 
   // A line of 12-pixel text is at least 13 high. Wide windows have always had some that's smaller.
   if width < 960 or height < 620 {
@@ -106,14 +118,14 @@ fn expect_tidy_in_any_window(tab: BrowserTab) {
 }
 
 test "in any window that's big enough, a shift starts with all its parts in view and apart" {
-  set_time_limit(5m)
+  set_time_limit(15m)
   tab = open_tab("/?crowd=1")
   tab.click("Start New Year's Eve")
   expect_tidy_in_any_window(tab)
 }
 
 test "they stay so with the longest countdown, which doesn't move the timers" {
-  set_time_limit(5m)
+  set_time_limit(15m)
   tab = first_strip_waiting(crowd: 21, rota: :new_year)
   expect tab.texts(css(".countdown")) == ["Lorenzo's Express strip drops in 16 s"]
   expect_tidy_in_any_window(tab)
@@ -126,7 +138,7 @@ test "they stay so with the longest countdown, which doesn't move the timers" {
 }
 
 test "they stay so with a remark, four refills, a timer and the longest advice" {
-  set_time_limit(5m)
+  set_time_limit(15m)
 
   // This crowd's first four strips leave the rinse too weak for the fourth.
   tab = open_tab("/?crowd=3")

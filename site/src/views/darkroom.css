@@ -8,7 +8,7 @@ svg {
 
 .unprocessed { stroke: #8d7a66; stroke-width: 2.5 }
 .pencil { font: italic 54px var(--font-heading); fill: #6b5a4c; text-anchor: middle }
-.tag { translate: 138px 385px; scale: 4.6 }
+.tag { translate: 32px 144px; scale: 1.8 }
 
 .brass { fill: var(--brass); stroke: #6d4712; stroke-width: 2; stroke-linejoin: round }
 .rod { stroke: #ded6cf; stroke-width: 5 }
@@ -23,7 +23,7 @@ svg {
 /* In a small picture, the drops and the marks are drawn larger, so that they can still be read. */
 @container (width < 34rem) {
   .drops { scale: 1.6; transform-origin: 0 171px }
-  .tag { scale: 6.4 }
+  .tag { scale: 2.5 }
 }
 
 .leaving { translate: 0 200px }
