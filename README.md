@@ -2,7 +2,8 @@
 
 A game in HTML and SVG. Customers pull faces behind the curtain, and you work the one slow arm that
 carries their strips through developer, rinse, fixer and dryer. Each picture is computed from how it
-was soaked, and is pasted into the album of your shift.
+was soaked, and is pasted into the album of your shift. On the busy shifts they order three papers,
+each with its own times, so read what's coming and plan for it.
 
 Click a station, or press 1 to 6, to send the arm there. It lifts a strip if its clip is empty, and
 otherwise lets go of the one it has. Take each strip out while its needle is in the green, and let it
@@ -102,14 +103,20 @@ the page changes one: a tick, an order, a stop and a refill.
   overtakes another.
 - **Faces.** Every strip keeps its own customer's four faces, in their order, and none is ever lost.
   Customers keep sitting, and their strips keep dropping on time, whatever the arm does.
+- **Papers.** Every strip keeps the paper that its customer ordered. A shift has as many of each as
+  the code's table of orders says, and that table is tested against the numbers above.
 - **Soaks.** A soak starts from zero. Each tick of the shift adds one tick to the soak of each strip
   that's lying in a bath, and to no other. Nothing else changes a soak, and the strength that it
   records is the one that its bath has for the whole stay.
 - **Flaws.** A strip has a flaw exactly when one of its own soaks was too short for that strength, or
-  too long, and it's the flaw that the table above gives. It's spoiled exactly when they add up to 50.
-- **Drips.** A strip leaves a liquid with five drops, and loses one for every three ticks that the arm
-  stands still. A bath loses 3 points for each drop that's brought to it, and the developer 2 for each
-  strip that moves on, down to 40%. Nothing else weakens a bath.
+  too long, by its own paper's row, and it's the flaw that the table above gives. It's spoiled exactly
+  when they add up to 50.
+- **What's coming.** A bath's timer is given the paper and the soak that its strip is judged by, even
+  while that's on the arm. An unused one is given the next paper to enter it and its present strength,
+  and the camera the next paper to leave it. Each has none exactly when none is to come.
+- **Drips.** A strip leaves a liquid with its paper's drops, and loses one for every three ticks that the
+  arm stands still. A bath loses 3 points for each drop that's brought to it, and the developer the wear
+  of each strip that moves on, down to 40%. Nothing else weakens a bath.
 - **Refills.** A shift has two. One works exactly when some are left and the bath is weak and not in
   use. It brings that bath to 100%, and leaves the other baths, the strips, the drops and the arm alone.
 - **The arm** carries at most one strip, since its type has room for no more. It moves at most one step
@@ -123,10 +130,14 @@ the page changes one: a tick, an order, a stop and a refill.
 - **The album** has just the delivered strips, oldest first, and they never change again. A shift is
   over exactly when it has them all.
 - **Kept albums.** The album that's made for keeping has all of a shift's delivered strips, in order,
-  and there's none before the first. Its saved text reads back with the same faces, soaks and waits,
-  which are all that a strip's look and pay depend on. Storing it and fetching it are only tested.
-- **Pay.** A customer's wait grows with each tick until their strip is delivered. A flawed strip never
-  pays more than a perfect one, no strip pays more for a longer wait, and only a spoiled one is free.
+  and there's none before the first. Its saved text reads back with the same faces, papers, soaks and
+  waits, which are all that a strip's look and pay depend on. Storing it and fetching it are only tested.
+- **Pay.** A customer's wait grows with each tick until their strip is delivered. A strip pays its own
+  paper's price and tip, as given above. Whatever the two waits, a flawed strip never pays more than a
+  perfect one on the same paper. No strip pays more for a longer wait, and only a spoiled one is free.
+- **Where the money went.** The four amounts are never negative, and add up to the possible takings, for
+  each paper and in total, which is $1 a head. Taken is what the delivered strips paid, lost to waiting
+  is what their tips shrank by, and not delivered is the most that the others could have paid.
 - **The page.** Only its clock ticks the shift or asks for an album to be kept, and nothing that happens
   while it's muted makes a sound. Prints that differ in their number or place on the page get different
   ids for their filters.
@@ -146,21 +157,25 @@ the page changes one: a tick, an order, a stop and a refill.
 
 - That the rules add up to a game: the faces on a strip are the ones that were being pulled at the
   flashes, the arm takes as long as it should, the advice is good, and each shift can be won with three
-  stars.
-- How many points a flaw counts, at every strength and for every time up to 26 s. The exact pay and
+  stars. For the busy ones, a search finds such a win with each of fifty crowds.
+- That a crowd's number fixes the order of its papers, that orders differ, and that the papers have no
+  say in its people and faces.
+- How many points a flaw counts, on every paper, at every strength and for every time up to 26 s. The
   stars are tested on examples.
 - That the clock keeps time at 4, 60 and 144 frames a second, slows down below that, and stops in a
   pause, a close-up or a hidden tab. That it runs exactly while a timer is in sight is tested at random
   scrolls and sizes of window.
-- What a print looks like. test/pictures.stet has Chromium draw prints, and reads their pixels. Each of
-  the eight flaws has to be recognized as itself, even at one point, to show more as it gets worse, and
-  to show beside any other, at 24 points each. A perfect strip has to match what the camera saw, frame
-  by frame, and no two expressions may look alike. These prints are drawn alone, without the page's
-  style sheets.
+- What a print looks like. test/pictures.stet has Chromium draw prints, and reads their pixels. On each
+  paper, each of the eight flaws has to be recognized as itself, even at one point, to show more as it
+  gets worse, and to show beside any other, at 24 points each. A perfect Glossy has to match what the
+  camera saw, frame by frame, and no two expressions may look alike. In test/papers.stet, a perfect
+  Express has to have more contrast and deeper blacks than a pale or bleached print, and a perfect Sepia
+  more contrast and a cleaner margin than a muddy or scorched one. These prints are of four customers at
+  most, and are drawn alone, without the page's style sheets.
 - The rest of what's drawn. Page tests play whole strips and a whole shift, and read back the timers,
-  gauges, album, summary and saved records. They check that a strip has its own faces and flaws in the
-  darkroom, the album and the close-up, and that no two prints in the first two share a filter or a
-  gradient.
+  gauges, papers, marks, tables, album, summary and saved records. They check that a strip has its own
+  faces and flaws in the darkroom, the album and the close-up, and that no two prints in the first two
+  share a flaw's filter or gradient.
 - That a station is lit exactly when it would take an order, and that a shift starts with its timers
   and advice in view, in twenty shapes of window.
 - That the parts of a shift are in view and don't overlap, in over a hundred shapes of window. That's
@@ -168,6 +183,7 @@ the page changes one: a tick, an order, a stop and a refill.
 - That takings are on record from the moment that they're earned.
 - That each kind of shift keeps its last album, through random shifts and reloads, two tabs, damaged
   text and full storage, and that a kept strip has the close-up and the file that it had in play.
+- That an album from before there were papers opens as Glossy, with the same look and pay.
 - When each sound is due, and that the audio is switched on for it.
 
 Nothing checks how the sounds sound. That the clock stops when the window loses the focus but stays in
@@ -177,13 +193,12 @@ view has only been tried by hand, since no step of a page test was found that do
 
 The page is in site/src. rules/ has the rules and their claims, with no vars or views. game.stet has
 the state and the clock, sight.stet watches the timers, and records.stet and albums.stet use the
-browser's storage. art/ draws portraits and prints, and views/ has the screens. The check of pixels is
-in test/, and proofs/ has what `stet prove` saved to be quicker next time.
+browser's storage. art/ draws portraits, prints and marks, and views/ has the screens. The checks of
+pixels are in test/, and proofs/ has what `stet prove` saved to be quicker next time.
 
-A kept strip's look and pay are worked out afresh from its soaks and wait. So a change to the safe
-spans or the prices would change kept albums too, unless it gives them a new version.
+A kept strip's look and pay are worked out afresh from its paper, soaks and wait. So a change to the
+safe spans or the prices would change kept albums too, unless it gives them a new version.
 
-The page uses Stet's look, icons, dialog, tooltips, shortcuts and extra/zoomable. It leaves out
-toasts, which would cover the controls during play and can be dismissed, as the notice of a hold
-mustn't be. It leaves out tabs, since both sides of the wall have to be seen at once. It has no use
-for extra/data_table, as a strip's account is four gauges and not a table.
+The page uses Stet's look, icons, dialog, tooltips, shortcuts, extra/zoomable and extra/data_table. It
+leaves out toasts, which would cover the controls during play and can be dismissed, as the notice of a
+hold mustn't be. It leaves out tabs, since both sides of the wall have to be seen at once.
