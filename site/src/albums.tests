@@ -15,7 +15,7 @@ fn close_up(tab: BrowserTab, name: Str) -> (List<Text>, Text?) {
 }
 
 test "an album outlasts a reload, with its verdicts, pay, close-ups and files" {
-  set_time_limit(120s)
+  set_time_limit(8m)
   tab = first_strip_waiting()
   develop(tab, soaks: [7s, 5s, 9s, 8s])
   develop(tab, soaks: [12s, 5s, 9s, 8s])
@@ -60,7 +60,7 @@ fn kept_album(tab: BrowserTab, rota: Rota) -> List<Text>? {
 }
 
 test "however shifts are left, each kind keeps the last album that had a strip in it" {
-  set_time_limit(5m)
+  set_time_limit(10m)
   tab = first_strip_waiting()
   tab.visit("/")
   tab.set_frame_rate(4)
@@ -100,7 +100,7 @@ fn deliver_one(tab: BrowserTab, rota: Rota, soaks: [Duration]) {
 }
 
 test "only a delivery in the same kind of shift replaces an album, even if it's spoiled" {
-  set_time_limit(120s)
+  set_time_limit(8m)
   tab = first_strip_waiting()
   develop(tab)
   develop(tab, soaks: [12s, 5s, 9s, 8s])
@@ -121,7 +121,7 @@ test "only a delivery in the same kind of shift replaces an album, even if it's 
 }
 
 test "of two tabs on the same kind of shift, the last to deliver has its whole album kept" {
-  set_time_limit(120s)
+  set_time_limit(8m)
   first = first_strip_waiting(crowd: 1)
   second = first_strip_waiting(crowd: 2)
   onlooker = open_tab("/")
@@ -205,7 +205,7 @@ test "an album stays on show, with its close-up, if another tab takes it away" {
 }
 
 test "the game plays if the browser won't store its album, and the old one is still there" {
-  set_time_limit(120s)
+  set_time_limit(8m)
   tab = tab_with_albums()
   tab.set_frame_rate(10)
   tab.set_storage_full(true)

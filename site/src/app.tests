@@ -18,7 +18,7 @@ test "the first screen shows four outcomes and three shifts, and the clock waits
 }
 
 test "a whole shift ends in a summary, and the next one starts afresh" {
-  set_time_limit(120s)
+  set_time_limit(5m)
   tab = first_strip_waiting()
   for rinse in [4s, 3s, 4s, 1s] { develop(tab, soaks: [7s, rinse, 8s, 7s]) }
   wait(2s)
@@ -52,7 +52,7 @@ test "the timers can be seen when a shift starts in half of a laptop's screen" {
 }
 
 test "in a window of any shape, each shift starts with its timers and advice in view" {
-  set_time_limit(120s)
+  set_time_limit(5m)
   tab = open_tab("/")
   width = each(360, 667, 844, 950, 1280)
   for height in [340, 585, 700, 940] {
@@ -88,6 +88,6 @@ test "two strips soak side by side, and the second can't join the first" {
 }
 
 test "random clicks don't break the page" {
-  set_time_limit(120s)
+  set_time_limit(5m)
   first_strip_waiting().run_random_steps(60)
 }

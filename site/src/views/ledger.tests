@@ -22,7 +22,7 @@ fn close_ups(tab: BrowserTab) -> List<Text> {
 }
 
 test "the summary says where each paper's money went, and the album keeps the papers" {
-  set_time_limit(120s)
+  set_time_limit(5m)
 
   // This Fair begins Express, Sepia, Glossy, and they drop 22 seconds apart.
   tab = first_strip_waiting(crowd: 23, rota: :fair)

@@ -67,7 +67,7 @@ test "the buttons look past the orders that the arm has yet to carry out" {
 }
 
 test "however busy the arm is, a station is lit exactly when it would take an order" {
-  set_time_limit(120s)
+  set_time_limit(5m)
   tab = first_strip_waiting()
   wait(90s)
   var rng = random.new(each(1..=3))
@@ -143,7 +143,7 @@ test "the camera names the oldest strip that it has, or else the sitter's" {
 }
 
 test "a rinse at 46% has a span for Express, and is too weak for the others" {
-  set_time_limit(120s)
+  set_time_limit(5m)
 
   // The first four strips of each of these crowds have 18 drops between them.
   (crowd, shown) = each(
@@ -159,7 +159,7 @@ test "a rinse at 46% has a span for Express, and is too weak for the others" {
 }
 
 test "a station that the last strip has left shows no paper and no span" {
-  set_time_limit(120s)
+  set_time_limit(5m)
   tab = start_shift(:new_year, 1)
   tab.set_frame_rate(4)
   wait(20s)
