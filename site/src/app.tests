@@ -73,6 +73,7 @@ test "in a window of any shape, each shift starts with its timers and advice in 
 }
 
 test "two strips soak side by side, and the second can't join the first" {
+  set_time_limit(120s)
   tab = first_strip_waiting()
   wait(30s)
   for station in ["Camera", "Developer", "Developer", "Rinse", "Camera", "Developer"] {

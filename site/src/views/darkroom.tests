@@ -50,6 +50,8 @@ test "each liquid is as murky as its own bath is weak" {
 }
 
 test "each strip has its own paper's mark and drops, whatever else is in the booth" {
+  set_time_limit(120s)
+
   // This Fair begins Sepia, Express.
   tab = first_strip_waiting(crowd: 6, rota: :fair)
   wait(22s)

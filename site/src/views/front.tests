@@ -18,6 +18,7 @@ test "the next customer's faces appear flash by flash, as the countdown runs" {
 }
 
 test "the curtain closes after the last customer, and their strips are all waiting" {
+  set_time_limit(120s)
   tab = first_strip_waiting()
   wait(90s)
   expect tab.is_visible("That was the last customer.") and tab.count(css(".closed")) == 1

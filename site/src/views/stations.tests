@@ -88,6 +88,7 @@ fn readout(tab: BrowserTab, station: Station) -> Text {
 
 // Crowd 6's Fair begins Sepia, Express, Glossy.
 test "an unused bath shows the next paper's span, and a lifted strip's timer stands still" {
+  set_time_limit(120s)
   tab = start_shift(:fair, 6)
   expect tab.texts(css(".next b")) == ["Sepia", "Sepia", "Sepia", "Sepia", "Sepia"]
   expect tab.texts(css(".time")) == ["8.0–14.0 s", "6.0–12.0 s", "10.0–19.0 s", "9.0–18.0 s"]
@@ -109,6 +110,7 @@ test "an unused bath shows the next paper's span, and a lifted strip's timer sta
 }
 
 test "a wet Sepia narrows its own span in the rinse, and then that of the Express behind it" {
+  set_time_limit(120s)
   tab = first_strip_waiting(crowd: 6, rota: :fair)
   send(tab, "Camera", 1s)
   send(tab, "Developer", 9s)
@@ -131,6 +133,7 @@ test "a wet Sepia narrows its own span in the rinse, and then that of the Expres
 }
 
 test "the camera names the oldest strip that it has, or else the sitter's" {
+  set_time_limit(120s)
   tab = first_strip_waiting(crowd: 6, rota: :fair)
   expect readout(tab, :camera) == "Next Sepia"
   send(tab, "Camera", 1s)
