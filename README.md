@@ -18,14 +18,6 @@ It's written in Stet, whose pages are experimental. It has only been tried in Ch
     stet prove             # proves the claims
     stet release           # writes the site to site/dist
 
-## A question for the owner
-
-**What should a very late, perfect Express pay?** A flawed strip must never pay more than a perfect one
-on the same paper. But a prompt, passable Express pays 40¢, and a perfect one with no tip left would pay
-30¢. The page keeps the "never", so a perfect Express's tip stops shrinking at 10¢. That matters only
-from a wait of 86 s on. If the rule was meant only for equal waits, take `least_tip` out of
-rules/pay.stet, and narrow the claims there to match.
-
 ## The rules
 
 The papers' numbers are the owner's. The brief leaves the rest open, so they're this page's own choices.
@@ -58,8 +50,13 @@ The times in the baths are the safe spans when they're fresh.
   time. A very weak one has no safe span. The dryer counts as a bath, whose strength is its heat.
 - **Drips.** A strip leaves a liquid with its paper's drops, which take 0.3 s each to fall, and fall only
   while the arm rests. Each one that's left takes 3 points from the next bath, down to 40%. The developer
-  loses the paper's wear when a strip moves on. Twice in a shift, you can refill a bath that no strip is
-  using.
+  loses the paper's wear when a strip moves on, even if it was refilled during that strip's stay.
+- **Refills.** Twice in a shift, you can bring any weak bath back to 100%, even if a strip is lying in it
+  or has been lifted from it. That takes no time, and leaves the other baths, the arm, its orders and the
+  drops alone. The strip stays where it is, and its timer carries on. It soaks at 100% from then on, so if
+  it's not yet ready, its safe span starts sooner. The time that it has already had still counts at the
+  old strength, so a refill alone changes no picture, and one can come too late for a perfect strip. The
+  advice then says so. The close-up gives the time at each strength.
 - **The arm.** It remembers four orders. It ignores a repeat of the last one until it has carried that
   out and come back up, so a double click counts once. A strip doesn't soak on the arm, and can be put
   back where it came from. Any number of strips can wait at the camera.
@@ -67,8 +64,8 @@ The times in the baths are the safe spans when they're fresh.
   tenth of a second too long. A strip with flaws is passable under 50 points, and otherwise spoiled.
 - **Pay.** A perfect strip earns its price and a 50¢ tip, which shrinks by 1¢ a second after the wait in
   the table. A passable one earns half, and a spoiled one nothing. A flawed strip never pays more than a
-  perfect one on the same paper, so a perfect Express earns at least 40¢. Every shift's papers come to a
-  possible $1 a head, and stars come at 40%, 60% and 80% of that.
+  perfect one on the same paper, so a perfect Express's tip stops shrinking at 10¢. Every shift's papers
+  come to a possible $1 a head, and stars come at 40%, 60% and 80% of that.
 - **Where the money went.** The summary splits the possible takings into taken, lost to waiting, lost to
   flaws and not delivered, for each paper in the shift and in total. A delivered strip loses to waiting
   whatever its tip shrank by, even if it's spoiled, and the rest of its shortfall to flaws. The four are
