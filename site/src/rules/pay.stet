@@ -18,7 +18,7 @@ pub fn tip(paper: Paper, grade: Grade, waited: Size) -> Int {
 
 // A perfect strip keeps enough of its tip to earn as much as a passable one can. Only Express is
 // cheap enough to need any.
-fn least_tip(paper: Paper, grade: Grade) -> Int {
+pub fn least_tip(paper: Paper, grade: Grade) -> Int {
   if grade == :perfect { max(best_pay(paper) / 2 - paper.price, 0) } else { 0 }
 }
 

@@ -6,7 +6,7 @@ import /site/src/art/mark { MarkPicture }
 import /site/src/rules/baths { Bath, fresh_span, seconds, ticks_per_second }
 import /site/src/rules/booth { loss_per_drop, ticks_per_drop }
 import /site/src/rules/papers { Paper }
-import /site/src/rules/pay { best_tip }
+import /site/src/rules/pay { best_tip, least_tip }
 
 pub data Row {
   paper: Paper,
@@ -73,7 +73,8 @@ pub view PaperTable() {
     <p>
       "These are the safe times in fresh baths, and a weak bath needs longer. "
       "Each drop that you don't drain takes {loss_per_drop}% from the next bath. "
-      "Customers add a {best_tip}¢ tip, which shrinks by 1¢ a second once they've waited too long."
+      "Customers add a {best_tip}¢ tip, which shrinks by 1¢ a second once they've waited too long. "
+      "A perfect Express's tip stops shrinking at {least_tip(:express, :perfect)}¢."
     </p>
   </div>
 }

@@ -16,6 +16,10 @@ test "the first screen and the pause give the table of papers" {
   ]
   expect tab.texts(css(".papers th")).join(", ")
     == "Paper, Developer, Rinse, Fixer, Dryer, Drops to drain, Developer used up, Price, Full tip until"
+  expect tab.has_text(
+    css(".papers > p"),
+    "too long. A perfect Express's tip stops shrinking at 10¢.",
+  )
 }
 
 test "in a small window, a pause opens with every paper and its buttons in view" {
