@@ -163,6 +163,31 @@ test "an album from before there were papers opens as Glossy, whatever its custo
   expect file is some(svg) and svg.contains(`data-fault="muddy"`) and not svg.contains("tones-")
 }
 
+test "a bleached strip that was kept earlier has lost some of its picture, on any paper" {
+  // This is in the form that the page wrote when only an unused bath could be refilled.
+  album = `{"rota":"fair","strips":[{"number":1,"sitting":{"person":{"name":"Pearl","hair":"curls",`
+    + `"extra":"cat_eyes","hat":"bare","outfit":"stripes","skin":2,"hair_color":5,"cloth":4,`
+    + `"jaw":5},"faces":[{"expression":"grin","tilt":4},{"expression":"puffed","tilt":-7},`
+    + `{"expression":"cross_eyed","tilt":-6},{"expression":"scowl","tilt":8}],"paper":"express"},`
+    + `"station":"slot","soaks":[{"bath":"developer","ticks":50,"strength":100},`
+    + `{"bath":"rinse","ticks":50,"strength":100},{"bath":"fixer","ticks":150,"strength":100},`
+    + `{"bath":"dryer","ticks":80,"strength":100}],"age":400}]}`
+  (text, paper, caption) = each(
+    (album, "Express", "Bleached $0.40"),
+    (album.replace("express", "glossy").replace(":150", ":180"), "Glossy", "Bleached $0.50"),
+    (album.replace("express", "sepia").replace(":150", ":230"), "Sepia", "Bleached $0.00"),
+  )
+  tab = open_blank_tab()
+  tab.store(:local, "album/fair", text)
+  tab.visit("/")
+  tab.click(offer(:fair))
+  expect tab.texts(css(".paper, .caption")) == [paper, caption]
+  tab.click("Look at Pearl's strip")
+  expect tab.texts(css("dialog li:nth-child(3) .cause"))
+    == ["Too long in the fixer, which ate into the picture."]
+  expect tab.count(css("#loupe [data-fault=bleached]")) == 1
+}
+
 fn tab_with_albums() -> BrowserTab {
   tab = open_blank_tab()
   tab.store(:local, "is_muted", "true")

@@ -8,7 +8,7 @@ pub table Fault | title: Str | cause: Str {
   streaked      | "Streaked" | "Too little rinsing, so developer ran down the paper."
   warped        | "Warped"   | "Too long in the rinse, so the picture swelled and slid."
   fogged        | "Fogged"   | "Too little fixer, so the light turned it violet."
-  bleached      | "Bleached" | "Too long in the fixer, which ate the color."
+  bleached      | "Bleached" | "Too long in the fixer, which ate into the picture."
   smudged       | "Smudged"  | "Too little drying, so it took a thumbprint."
   scorched      | "Scorched" | "Too long in the dryer, which toasted the edges."
 }
