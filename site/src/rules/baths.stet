@@ -39,8 +39,15 @@ pub table fresh_span(paper: Paper, bath: Bath) -> Span {
 
 pub fn weakened(strength: Strength, loss: Size) -> Strength { max(strength - loss, least_strength) }
 
-// One strip's stay in one bath.
-pub data Soak { key bath: Bath, ticks: Size = 0, strength: Strength = full_strength }
+// One strip's stay in one bath, which was at `strength` when it went in. If the bath was refilled,
+// `refilled_at` is the ticks that it had had by then. No bath weakens during a stay, so there's one
+// refill at most.
+pub data Soak {
+  key bath: Bath,
+  ticks: Size = 0,
+  strength: Strength = full_strength,
+  refilled_at: Size? = none,
+} where (refilled_at else 0) <= ticks
 
 Bath is Json
 Soak is Json
@@ -49,13 +56,27 @@ pub fn Soak.shortest(self, paper: Paper) -> Int { fresh_span(paper, @bath).short
 
 pub fn Soak.longest(self, paper: Paper) -> Int { fresh_span(paper, @bath).longest }
 
+// The work that a bath has done after so many ticks. Each one counts for the strength that the bath
+// has at the time, so a refill does nothing for those that went before it.
+pub fn Soak.work_after(self, ticks: Size) -> Int {
+  before_refill = min(@refilled_at else ticks, ticks)
+  before_refill * @strength + (ticks - before_refill) * full_strength
+}
+
+pub fn Soak.work(self) -> Int { @work_after(@ticks) }
+
 // A weak bath works more slowly, but paper lasts no longer in it. So its safe span starts later
 // and ends at the same time, and a very weak bath has no safe span at all.
 pub fn Soak.needed(self, paper: Paper) -> Int {
-  claim result * @strength >= @shortest(paper) * full_strength
-  claim (result - 1) * @strength < @shortest(paper) * full_strength
+  claim result > 0 and @work_after(result) >= @shortest(paper) * full_strength
+  claim @work_after(result - 1) < @shortest(paper) * full_strength
 
-  (@shortest(paper) * full_strength).ceil_div(@strength)
+  work = @shortest(paper) * full_strength
+  if @refilled_at is some(ticks) and ticks * @strength < work {
+    return ticks + (work - ticks * @strength).ceil_div(full_strength)
+  }
+
+  work.ceil_div(@strength)
 }
 
 pub fn Soak.has_safe_span(self, paper: Paper) -> Bool { @needed(paper) <= @longest(paper) }

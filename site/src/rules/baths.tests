@@ -4,6 +4,18 @@ test "a weak bath needs longer, rounded up to a whole tick" {
   expect Soak { bath: :fixer, strength: 50 }.needed(:glossy) == 160
 }
 
+test "a refill brings the safe span forward by as much as is left to do" {
+  // At 50%, the fixer needs 160 ticks.
+  (ticks, needed) = each((0, 80), (1, 81), (2, 81), (100, 130), (158, 159), (160, 160), (200, 160))
+  expect Soak { bath: :fixer, ticks, strength: 50, refilled_at: ticks }.needed(:glossy) == needed
+}
+
+test "a refill can come just in time for a spent bath, or just too late" {
+  (ticks, has_span) = each((66, true), (67, false))
+  soak = Soak { bath: :rinse, ticks, strength: 40, refilled_at: ticks }
+  expect soak.has_safe_span(:glossy) == has_span
+}
+
 test "a soak is early, ready, urgent and then overdue" {
   (ticks, progress) = each(
     (59, Progress.early),

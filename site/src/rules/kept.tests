@@ -25,6 +25,7 @@ test "an album that no shift could have made can't be read" {
     (`"strength":100`, `"strength":0`),
     (`"paper":"glossy"`, `"paper":"matte"`),
     (`"ticks":`, `"ticks":-`),
+    (`"bath":"rinse"`, `"bath":"rinse","refilled_at":999`),
     (`"skin":`, `"skin":6`),
     (`"tilt":-`, `"tilt":-90000000000000000`),
     (`"faces":[`, `"faces":[{},`),

@@ -36,7 +36,11 @@ pub data Flaw { key fault: Fault, severity: Int } where 1 <= severity <= worst_s
 
 // README.md's table of safe spans, written apart from the tables that the code uses.
 spec fn is_cause(soak: Soak, paper: Paper, fault: Fault) -> Bool {
-  work = soak.ticks * soak.strength
+  work = match soak.refilled_at {
+    none => soak.ticks * soak.strength
+    some(ticks) => ticks * soak.strength + (soak.ticks - ticks) * 100
+  }
+
   match fault {
     :pale => soak.bath == :developer and work < by_paper(paper, 60, 40, 80) * 100
     :muddy => soak.bath == :developer and soak.ticks > by_paper(paper, 100, 80, 140)
@@ -60,7 +64,7 @@ pub fn flaws_of(soak: Soak, paper: Paper) -> List<Flaw> {
   }
 
   var flaws = List<Flaw>()
-  percent_done = soak.ticks * soak.strength / soak.shortest(paper)
+  percent_done = soak.work() / soak.shortest(paper)
   if percent_done < 100 {
     flaws.push(Flaw { fault: too_little(soak.bath), severity: 100 - percent_done })
   }
@@ -78,8 +82,7 @@ pub data Look { flaws: List<Flaw> = [] }
 pub fn Look.of(soaks: [Soak], paper: Paper) -> Look {
   // A picture is flawless exactly when every bath did all its work, and none kept it too long.
   claim result.flaws.is_empty() == every soak in soaks {
-    soak.ticks * soak.strength >= soak.shortest(paper) * full_strength
-      and soak.ticks <= soak.longest(paper)
+    soak.work() >= soak.shortest(paper) * full_strength and soak.ticks <= soak.longest(paper)
   }
 
   Look { flaws: soaks.flat_map(soak => flaws_of(soak, paper)) }

@@ -42,6 +42,27 @@ test "a flaw counts each percent of work undone, or each tick too long" {
   }
 }
 
+test "only the time after a refill counts at full strength" {
+  (ticks, points) = each((20, 75), (30, 50), (49, 3), (50, 0))
+  soak = Soak { bath: :rinse, ticks, strength: 50, refilled_at: 20 }
+  expect Look.of([soak], :glossy).severity(:streaked) == points
+}
+
+test "a refilled soak has the flaws that its ticks add up to, one by one" {
+  (paper, bath, strength) = (each(Paper.all), each(Bath.all), each(40, 55, 85, 99))
+  for refilled_at in 0..=200 by 7 {
+    var work = refilled_at * strength
+    for ticks in refilled_at..=260 {
+      soak = Soak { bath, ticks, strength, refilled_at }
+      undone = List.filled_by(100, i => i + 1).count(n => work < n * soak.shortest(paper))
+      expected = [undone, min(ticks - soak.longest(paper), 100)].filter(points => points > 0)
+      expect flaws_of(soak, paper).map(flaw => flaw.severity) == expected
+      expect (soak.progress(paper) is :ready | :urgent) == expected.is_empty()
+      work += 100
+    }
+  }
+}
+
 test "a spent bath can leave both of its faults" {
   expect flaws_of(Soak { bath: :rinse, ticks: 85, strength: 40 }, :glossy)
     == [Flaw { fault: :streaked, severity: 15 }, Flaw { fault: :warped, severity: 5 }]
