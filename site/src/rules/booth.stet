@@ -43,7 +43,10 @@ pub type Booth {
   claim @wet_ticks <= if @held is some(i) { @strips[i].paper().drops * ticks_per_drop } else { 0 }
   // The strength that a strip records is the one that its bath really has.
   claim every strip in @strips {
-    if strip.station.bath is some(bath) { strip.soaks[Int(bath)].strength == @strengths[Int(bath)] }
+    if strip.station.bath is some(bath) {
+      soak = strip.soaks[Int(bath)]
+      @strengths[Int(bath)] == if soak.refilled_at is none { soak.strength } else { 100 }
+    }
   }
 
 pub fn Booth.new() -> Booth { Booth {} }
@@ -129,9 +132,11 @@ pub fn Booth.work(edit self, station: Station) fails Refusal {
     every j, soak in was.soaks { @strips[i].soaks.get(j) == soak }
   }
 
-  // A soak that has just begun has had no time yet.
+  // A soak that has just begun has had no time yet, and no refill.
   claim every i, was in old @strips {
-    every j in was.soaks.size..@strips[i].soaks.size { @strips[i].soaks[j].ticks == 0 }
+    every j in was.soaks.size..@strips[i].soaks.size {
+      @strips[i].soaks[j].ticks == 0 and @strips[i].soaks[j].refilled_at is none
+    }
   }
 
   // A strip that has drained does no harm to the next bath.
@@ -196,6 +201,7 @@ pub fn Booth.tick(edit self) {
       is_soaking = was.station.bath == soak.bath and @held != i
       @strips[i].soaks[j].ticks == soak.ticks + (if is_soaking { 1 } else { 0 })
         and @strips[i].soaks[j].strength == soak.strength
+        and @strips[i].soaks[j].refilled_at == soak.refilled_at
     }
   }
 
@@ -207,17 +213,14 @@ pub fn Booth.drain(edit self) {
   if @wet_ticks > 0 { @wet_ticks -= 1 }
 }
 
-// A bath can't be changed under a strip, so a strip meets just one strength in each bath.
-pub fn Booth.can_renew(self, bath: Bath) -> Bool {
-  @strength(bath) < full_strength and not @is_in_use(bath)
-}
-
-pub spec fn differ_only_in_strengths(a: Booth, b: Booth) -> Bool {
-  identical(b, Booth { ..a, strengths: b.strengths })
-}
+pub fn Booth.can_renew(self, bath: Bath) -> Bool { @strength(bath) < full_strength }
 
 pub fn Booth.renew(edit self, bath: Bath) {
   require @can_renew(bath)
+  claim @stations() == old @stations()
 
   @strengths[Int(bath)] = full_strength
+  if @strips.find_where(strip => strip.station.bath == bath) is some(i) {
+    @strips[i].note_refill(bath)
+  }
 }

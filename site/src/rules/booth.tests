@@ -50,9 +50,25 @@ test "a strip doesn't soak on the arm, and carries on when it's put back, at no 
   expect booth.strips.map(strip => strip.age) == [31, 31, 31]
 }
 
-test "only a weakened bath that no strip is using can be renewed" {
+test "only a weakened bath can be renewed, whether or not a strip is using it" {
   var booth = booth_after([:camera, :developer, :developer, :rinse, :rinse])
-  expect Bath.all.filter(bath => booth.can_renew(bath)) == [:developer]
+  expect Bath.all.filter(bath => booth.can_renew(bath)) == [:developer, :rinse]
   booth.renew(:developer)
   expect booth.strengths == [100, 85, 100, 100]
+}
+
+test "a strip that's on the arm at a refill has the good of it only once it's put back" {
+  var booth = booth_after([:camera, :developer, :developer, :rinse])
+  for _ in 0..20 { booth.tick() }
+  booth.work(:rinse)
+  booth.renew(:rinse)
+  for _ in 0..10 { booth.tick() }
+
+  // 20 ticks at 85% do the work of 17, out of the 40 that Glossy needs.
+  expect booth.strips[0].look().severity(:streaked) == 58
+  booth.work(:rinse)
+  for _ in 0..22 { booth.tick() }
+  expect booth.strips[0].progress() == :early
+  booth.tick()
+  expect booth.strips[0].progress() == :ready and booth.strips[0].look().severity(:streaked) == 0
 }

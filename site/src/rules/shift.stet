@@ -3,8 +3,8 @@ import json { Json }
 import random
 
 import ./arm { Arm, full_depth, place_of }
-import ./baths { Bath }
-import ./booth { Booth, Refusal, differ_only_in_strengths }
+import ./baths { Bath, Soak }
+import ./booth { Booth, Refusal }
 import ./orders { new_strip_keeps_orders }
 import ./papers { Paper, by_paper }
 import ./people { Face, Person, Sitting, crowd, faces_per_strip }
@@ -98,12 +98,15 @@ pub fn Shift.tick(edit self) {
       is_soaking = was.station.bath == soak.bath and old @booth.held != i
       @booth.strips[i].soaks[j].ticks == soak.ticks + (if is_soaking { 1 } else { 0 })
         and @booth.strips[i].soaks[j].strength == soak.strength
+        and @booth.strips[i].soaks[j].refilled_at == soak.refilled_at
     }
   }
 
-  // A soak that has just begun has had no time yet, and a new strip has had no soak.
+  // A soak that has just begun has had no time yet and no refill, and a new strip has had no soak.
   claim every i, was in old @booth.strips {
-    every j in was.soaks.size..@booth.strips[i].soaks.size { @booth.strips[i].soaks[j].ticks == 0 }
+    every j in was.soaks.size..@booth.strips[i].soaks.size {
+      @booth.strips[i].soaks[j].ticks == 0 and @booth.strips[i].soaks[j].refilled_at is none
+    }
   }
 
   claim every i in old @booth.strips.size..@booth.strips.size {
@@ -237,17 +240,32 @@ pub fn Shift.can_renew(self, bath: Bath) -> Bool { @refills > 0 and @booth.can_r
 
 // Brings a bath back to full strength, or does nothing if that can't be done now.
 pub fn Shift.renew(edit self, bath: Bath) {
-  spec is_allowed = old @refills > 0
-    and old @booth.strengths[Int(bath)] < 100
-    and every strip in old @booth.strips { strip.station.bath != bath }
+  spec is_allowed = old @refills > 0 and old @booth.strengths[Int(bath)] < 100
   claim @refills == old @refills - (if is_allowed { 1 } else { 0 })
   claim every i, was in old @booth.strengths {
     @booth.strengths[i] == if is_allowed and i == Int(bath) { 100 } else { was }
   }
 
-  // It leaves all else alone: the strips, the drops, the arm and the customers.
+  // The soak that's under way in that bath records when the refill came, and no other changes.
+  claim @booth.strips.size == old @booth.strips.size
+  claim every i, was in old @booth.strips {
+    every j, soak in was.soaks {
+      is_refilled = is_allowed and was.station.bath == bath and soak.bath == bath
+      @booth.strips[i].soaks[j]
+        == if is_refilled { Soak { ..soak, refilled_at: soak.ticks } } else { soak }
+    }
+  }
+
+  // It leaves all else alone: where the strips are, the drops, the arm and the customers.
   claim identical(self, Shift { ..old self, booth: @booth, refills: @refills })
-  claim differ_only_in_strengths(old @booth, @booth)
+  claim @booth.held == old @booth.held and @booth.wet_ticks == old @booth.wet_ticks
+  claim every i, was in old @booth.strips {
+    now = @booth.strips[i]
+    now.station == was.station and now.sitting == was.sitting and now.age == was.age
+  }
+
+  // In an unused bath, it changes no strip at all.
+  claim if not (old @booth).is_in_use(bath) { @booth.strips == old @booth.strips }
 
   if not @can_renew(bath) { return }
   @booth.renew(bath)

@@ -23,7 +23,7 @@ test "each strip has the faces that were being pulled when its four flashes fire
   for i, strip in shift.booth.strips { expect caught[4 * i..4 * i + 4] == strip.sitting.faces[..] }
 }
 
-test "there are two refills, and none is spent on a bath that's fresh or in use" {
+test "there are two refills, and none is spent on a bath that's fresh" {
   var shift = Shift(:tuesday, 1)
   shift.run(50)
   for station in [Station.camera, :developer, :developer, :rinse, :rinse, :fixer, :fixer, :dryer] {
@@ -33,8 +33,8 @@ test "there are two refills, and none is spent on a bath that's fresh or in use"
   }
 
   // Each pause was 12 ticks, which left one drop on the strip.
-  for bath in [Bath.dryer, :fixer, :fixer, :rinse, :developer] { shift.renew(bath) }
-  expect shift.booth.strengths == [98, 100, 100, 97] and shift.refills == 0
+  for bath in [Bath.dryer, :dryer, :fixer, :fixer, :rinse, :developer] { shift.renew(bath) }
+  expect shift.booth.strengths == [98, 97, 100, 100] and shift.refills == 0
 }
 
 test "a refill doesn't dry the strip on the arm, which still weakens its next bath" {
@@ -55,9 +55,43 @@ test "a refill doesn't dry the strip on the arm, which still weakens its next ba
 
 type Act = order(Station) | advance(from: Station) | cancel | renew(Bath) | wait(ticks: u8)
 
-// The stopwatch looks only at which strips are lying in the tanks before each tick.
 test "whatever the player does, the soaks agree with a stopwatch" (acts: List<Act>) {
-  var shift = Shift(:new_year, 1), stopwatch = Map<(Int, Bath), Int>()
+  _ = play_by_stopwatch(acts)
+}
+
+// Short lists of acts seldom get as far as a weak bath with a strip in it.
+test "they agree in long shifts too, where baths are refilled under their strips" {
+  var refilled = Set<Bath>()
+  for seed in 1..=30 {
+    shift = play_by_stopwatch(random_acts(seed))
+    for soak in shift.booth.strips.flat_map(strip => strip.soaks) {
+      if soak.refilled_at is some(ticks) and 0 < ticks < soak.ticks { _ = refilled.add(soak.bath) }
+    }
+  }
+
+  expect refilled.size == 4
+}
+
+fn random_acts(seed: Int) -> List<Act> {
+  var rng = random.new(seed), acts = List<Act>()
+  for _ in 0..300 {
+    station = Station.all[rng.below(Station.all.size)]
+    acts.push(match rng.below(20) {
+      0 => :renew(Bath.all[rng.below(Bath.all.size)])
+      1 => :cancel
+      2..=6 => :order(station)
+      7..=12 => :advance(station)
+      else => :wait(u8(rng.below(40)))
+    })
+  }
+
+  acts
+}
+
+// The stopwatch looks only at which strips are lying in the tanks before each tick, and at how
+// strong those are.
+fn play_by_stopwatch(acts: [Act]) -> Shift {
+  var shift = Shift(:new_year, 1), stopwatch = Map<(Int, Bath), List<Int>>()
   shift.run(400)
   for act in acts {
     shift.act(act) catch _ { continue }
@@ -65,7 +99,7 @@ test "whatever the player does, the soaks agree with a stopwatch" (acts: List<Ac
     for _ in 0..ticks {
       for i, strip in shift.booth.strips {
         if strip.station.bath is some(bath) and shift.booth.held != i {
-          stopwatch.get_or_insert((i, bath), 0) += 1
+          stopwatch.get_or_insert((i, bath), []).push(shift.booth.strength(bath))
         }
       }
 
@@ -74,8 +108,13 @@ test "whatever the player does, the soaks agree with a stopwatch" (acts: List<Ac
   }
 
   for i, strip in shift.booth.strips {
-    for soak in strip.soaks { expect soak.ticks == (stopwatch.get((i, soak.bath)) else 0) }
+    for soak in strip.soaks {
+      strengths = stopwatch.get_or_insert((i, soak.bath), [])
+      expect soak.ticks == strengths.size and soak.work() == strengths.sum()
+    }
   }
+
+  shift
 }
 
 fn Shift.act(edit self, act: Act) {

@@ -67,6 +67,13 @@ pub fn Strip.move_on(edit self, strengths: [Strength; 4]) {
   if @station.bath is some(bath) { @soaks.push(Soak { bath, strength: strengths[Int(bath)] }) }
 }
 
+// Notes that the bath that it's lying in, or has been lifted from, has just been refilled.
+pub fn Strip.note_refill(edit self, bath: Bath) {
+  proved require @station.bath == bath
+
+  @soaks[Int(bath)].refilled_at = @soaks[Int(bath)].ticks
+}
+
 pub fn Strip.tick(edit self, is_on_arm: Bool) {
   if @station != :slot { @age += 1 }
   if @station.bath is some(bath) and not is_on_arm { @soaks[Int(bath)].ticks += 1 }

@@ -40,7 +40,7 @@ test "a wet dip costs what its button says and narrows the safe span, until a re
   expect tab.texts(css("#station-rinse .job")) == ["Dip wet, −12%"]
   send(tab, "Rinse", 2s)
   expect tab.texts(css(".strength")) == ["98%", "88%", "100% strength", "100% heat"]
-  expect tab.is_disabled("Refill the rinse")
+  expect not tab.is_disabled("Refill the rinse")
   send(tab, "Rinse", 3s)
   send(tab, "Fixer", 2s)
   expect tab.texts(css("#station-rinse .time")) == ["4.6–8.0 s"]
