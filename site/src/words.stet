@@ -45,6 +45,8 @@ pub fn advice_line(advice: Advice) -> Text {
     :make_room(_) => "The next bath is taken. Put this strip back, and move the one ahead."
     :too_weak(station) =>
       "The {station.name} is too weak for a perfect strip. Lift it as its needle nears the red."
+    :refilled_too_late(station) =>
+      "It's too late for a perfect strip. Lift it as the {station.name}'s needle nears the red."
     :all_done => "That's the last strip of the shift."
   }
 }

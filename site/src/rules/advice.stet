@@ -14,6 +14,7 @@ pub type Advice =
   | soak_longer(Station)
   | make_room(Station)
   | too_weak(Station)
+  | refilled_too_late(Station)
   | all_done
 
 // This goes by where the arm's orders will leave things, so it's never what was just ordered.
@@ -60,7 +61,8 @@ fn next_step(shift: Shift) -> Advice {
 
   // The leading strip has room to move on, so it's neither done nor ever going to be ready.
   if booth.strips.first_where(strip => strip.station.bath is not none) is some(strip) {
-    return :too_weak(strip.station)
+    was_refilled = strip.current_soak()?.refilled_at is not none
+    return if was_refilled { :refilled_too_late(strip.station) } else { :too_weak(strip.station) }
   }
 
   if shift.pose() is none { :all_done } else { :wait_for_customer }
@@ -78,7 +80,7 @@ pub fn Advice.station(self) -> Station? {
   match self {
     :lift(station) | :pass_on(station) | :soak_longer(station) | :make_room(station) => station
     :wait_for_customer | :wait_for_baths | :wait_for_arm | :drain(_) => none
-    :too_weak(_) | :all_done => none
+    :too_weak(_) | :refilled_too_late(_) | :all_done => none
   }
 }
 

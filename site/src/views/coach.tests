@@ -1,4 +1,4 @@
-import test_tabs { becomes_true, css, wait }
+import test_tabs { BrowserTab, becomes_true, css, wait }
 
 import /site/src/playing { develop, first_strip_waiting, send }
 
@@ -64,8 +64,8 @@ test "no strip is promised after the last one" {
   expect tab.texts(css(".coach p")) == ["That's the last strip of the shift."]
 }
 
-test "no green is promised in a bath that's too weak to have any" {
-  set_time_limit(120s)
+// The last strip of the shift has had 1.4 seconds in a rinse at 40%.
+fn strip_in_spent_rinse() -> BrowserTab {
   tab = first_strip_waiting()
   wait(90s)
 
@@ -79,7 +79,42 @@ test "no green is promised in a bath that's too weak to have any" {
     for station in ["Rinse", "Fixer", "Fixer", "Dryer", "Dryer", "Slot"] { send(tab, station, 2s) }
   }
 
+  tab
+}
+
+test "no green is promised in a bath that's too weak to have any" {
+  set_time_limit(120s)
+  tab = strip_in_spent_rinse()
   expect tab.texts(css("#station-rinse .strength")) == ["40%"]
   expect tab.texts(css(".coach p"))
     == ["The rinse is too weak for a perfect strip. Lift it as its needle nears the red."]
+}
+
+test "the advice and the gauge say at once whether a refill has come in time" {
+  set_time_limit(5m)
+  (delay, timer, green, advice) = each(
+    (
+      5200ms,
+      "6.6 s Not yet",
+      "left: 80%; width: 0%;",
+      "Let it soak. Lift a strip when its needle is in the green.",
+    ),
+    (
+      5300ms,
+      "6.7 s Not yet",
+      "left: 80%; width: 0%;",
+      "It's too late for a perfect strip. Lift it as the rinse's needle nears the red.",
+    ),
+    (
+      0s,
+      "1.4 s Not yet",
+      "left: 49%; width: 31%;",
+      "Let it soak. Lift a strip when its needle is in the green.",
+    ),
+  )
+  tab = strip_in_spent_rinse()
+  wait(delay)
+  tab.click("Refill the rinse")
+  expect tab.texts(css("#station-rinse .time, .coach p")) == [timer, advice]
+  expect tab.attribute(css("#station-rinse .safe"), "style") == green
 }
