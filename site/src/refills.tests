@@ -61,6 +61,12 @@ test "a rinse is refilled under its strip, whose timer carries on, and the album
   finish_from_rinse(tab)
   expect tab.texts(css(".caption")) == ["Perfect $1.00"]
   in_play = close_up(tab)
+  expect tab.texts(css(".figures")) == [
+    "Developer 7.0 s at 100% Safe 6.0–10.0 s",
+    "Rinse 6.0 s: 5.0 s at 85%, then 1.0 s at 100% Safe 4.8–8.0 s",
+    "Fixer 9.0 s at 100% Safe 8.0–15.0 s",
+    "Dryer 8.0 s at 100% Safe 7.0–14.0 s",
+  ]
 
   tab.reload()
   tab.click("See the album")
@@ -77,6 +83,8 @@ test "a refill doesn't undo a stay that's too long" {
   finish_from_rinse(tab)
   expect tab.texts(css(".caption")) == ["Warped $0.50"]
   tab.click("Look at Pearl's strip")
+  expect tab.texts(css(".figures"))[1]
+    == "Rinse 9.0 s: 8.5 s at 85%, then 0.5 s at 100% Safe 4.8–8.0 s"
 
   // This is the swell that's drawn for 10 points.
   expect tab.attribute(css("#loupe [xChannelSelector]"), "scale") == "9.75"

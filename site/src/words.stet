@@ -1,7 +1,7 @@
 // What the page says about a shift.
 import ./rules/advice { Advice }
 import ./rules/arm { most_orders }
-import ./rules/baths { Progress, Soak, seconds }
+import ./rules/baths { Progress, Soak, full_strength, seconds }
 import ./rules/booth { Booth, Refusal }
 import ./rules/papers { Paper }
 import ./rules/strip { Station, Strip }
@@ -23,6 +23,15 @@ pub fn job_at(booth: Booth, station: Station) -> Text? {
 pub fn safe_span(soak: Soak, paper: Paper) -> Text {
   if not soak.has_safe_span(paper) { return "Too weak" }
   "{seconds(soak.needed(paper))}–{seconds(soak.longest(paper))} s"
+}
+
+// How long a strip soaked, and at what strength.
+pub fn soak_figures(soak: Soak) -> Text {
+  weak = "{seconds(soak.refilled_at else soak.ticks)} s at {soak.strength}%"
+  refilled_at = soak.refilled_at else return weak
+  if refilled_at == soak.ticks { return "{weak}, all before the refill" }
+  fresh = "{seconds(soak.ticks - refilled_at)} s at {full_strength}%"
+  if refilled_at == 0 { fresh } else { "{seconds(soak.ticks)} s: {weak}, then {fresh}" }
 }
 
 pub table progress_word(progress: Progress) -> Str {

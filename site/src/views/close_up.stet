@@ -12,7 +12,7 @@ import /site/src/rules/look { flaws_of }
 import /site/src/rules/papers { Paper }
 import /site/src/rules/pay { dollars, pay_for }
 import /site/src/rules/strip { Strip }
-import /site/src/words { remark, safe_span }
+import /site/src/words { remark, safe_span, soak_figures }
 
 pub view CloseUp(index: Size) {
   strip = game.album_on_show.get(index) else return
@@ -86,7 +86,7 @@ view Report(strip: Strip) {
 view SoakLine(soak: Soak, paper: Paper) {
   <li>
     <p class="figures">
-      <span><b>{soak.bath.title}</b>" {seconds(soak.ticks)} s at {soak.strength}% "</span>
+      <span><b>{soak.bath.title}</b>" {soak_figures(soak)} "</span>
       <small>
         if soak.has_safe_span(paper) { "Safe " }
         {safe_span(soak, paper)}
