@@ -1,3 +1,5 @@
+import ./advice { advise }
+import ./pay { takings }
 import ./strip { following }
 
 fn Shift.run(edit self, ticks: Int) {
@@ -154,4 +156,47 @@ test "crowd 1 begins with the people and faces that it had before there were pap
     == [(:grin, 4), (:puffed, -7), (:cross_eyed, -6), (:scowl, 8)]
   expect nell.faces.map(face => (face.expression, face.tilt))
     == [(:kiss, -2), (:scowl, -7), (:wink, 3), (:smile, 10)]
+}
+
+// A player who never lets a strip drain, is often early, and now and then refills an unused bath.
+// This returns the takings, the points of all the flaws and the time that the customers waited.
+fn hasty_shift(rota: Rota, seed: Int) -> (Int, Int, Int) {
+  var shift = Shift(rota, seed), rng = random.new(seed)
+  while not shift.is_over() {
+    bath = Bath.all[rng.below(Bath.all.size)]
+    if rng.chance(0.02) and not shift.booth.is_in_use(bath) { shift.renew(bath) }
+    to = match advise(shift) {
+      :drain(next) => some(next)
+      :wait_for_baths if rng.chance(0.02) => some(Station.all[Int(bath) + 1])
+      :soak_longer(from) if rng.chance(0.5) => some(following(from))
+      advice => advice.station()
+    }
+
+    if to is some(station) {
+      shift.order(station) catch _ {}
+    }
+
+    shift.tick()
+  }
+
+  expect shift.refills == 0
+  album = shift.album()
+  points = album.flat_map(strip => strip.look().flaws).sum(flaw => flaw.severity)
+  (takings(album), points, album.sum(strip => strip.age))
+}
+
+test "a shift in which only unused baths are refilled plays and pays as it always has" {
+  // These came from the page as it was when no other bath could be refilled.
+  (rota, seed, outcome) = each(
+    (Rota.tuesday, 1, (248, 117, 1835)),
+    (Rota.tuesday, 2, (200, 205, 1687)),
+    (Rota.tuesday, 3, (150, 249, 1683)),
+    (Rota.fair, 1, (240, 605, 4157)),
+    (Rota.fair, 2, (230, 550, 3452)),
+    (Rota.fair, 3, (150, 596, 4022)),
+    (Rota.new_year, 1, (240, 1191, 6827)),
+    (Rota.new_year, 2, (161, 1419, 7310)),
+    (Rota.new_year, 3, (250, 1307, 7277)),
+  )
+  expect hasty_shift(rota, seed) == outcome
 }
