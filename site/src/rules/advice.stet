@@ -37,6 +37,11 @@ pub fn advise(shift: Shift) -> Advice {
     }
   }
 
+  // It never calls a fresh bath too weak.
+  claim if result is :too_weak(station) and station.bath is some(bath) {
+    shift.plan().strength(bath) < 100
+  }
+
   // It never says that the work is done while a customer has yet to sit.
   claim if result == :all_done { shift.booth.strips.size == shift.rota.customers }
 
@@ -47,6 +52,9 @@ pub fn advise(shift: Shift) -> Advice {
 
 fn next_step(shift: Shift) -> Advice {
   claim if result.station() is some(to) { shift.plan().can_follow([to]) }
+  claim if result is :too_weak(station) and station.bath is some(bath) {
+    shift.plan().strength(bath) < 100
+  }
 
   booth = shift.plan()
   if booth.carried() is some(strip) { return advise_carrying(booth, strip) }
@@ -61,6 +69,8 @@ fn next_step(shift: Shift) -> Advice {
 
   // The leading strip has room to move on, so it's neither done nor ever going to be ready.
   if booth.strips.first_where(strip => strip.station.bath is not none) is some(strip) {
+    prove has_room_after(booth, strip.station)
+    prove not is_done(strip) and not will_be_ready(strip)
     was_refilled = strip.current_soak()?.refilled_at is not none
     return if was_refilled { :refilled_too_late(strip.station) } else { :too_weak(strip.station) }
   }

@@ -5,6 +5,7 @@ import random
 import ./arm { Arm, full_depth, place_of }
 import ./baths { Bath, Soak }
 import ./booth { Booth, Refusal }
+import ./look { flaws_of }
 import ./orders { new_strip_keeps_orders }
 import ./papers { Paper, by_paper }
 import ./people { Face, Person, Sitting, crowd, faces_per_strip }
@@ -99,6 +100,15 @@ pub fn Shift.tick(edit self) {
       @booth.strips[i].soaks[j].ticks == soak.ticks + (if is_soaking { 1 } else { 0 })
         and @booth.strips[i].soaks[j].strength == soak.strength
         and @booth.strips[i].soaks[j].refilled_at == soak.refilled_at
+    }
+  }
+
+  // That tick counts for the strength that the bath has at the time, refilled or not.
+  claim every i, was in old @booth.strips {
+    every j, soak in was.soaks {
+      is_soaking = was.station.bath == soak.bath and old @booth.held != i
+      @booth.strips[i].soaks[j].work()
+        == soak.work() + (if is_soaking { old @booth.strengths[j] } else { 0 })
     }
   }
 
@@ -262,6 +272,17 @@ pub fn Shift.renew(edit self, bath: Bath) {
   claim every i, was in old @booth.strips {
     now = @booth.strips[i]
     now.station == was.station and now.sitting == was.sitting and now.age == was.age
+  }
+
+  // It neither mends nor harms a picture by itself, and never makes a strip wait longer.
+  claim every i, was in old @booth.strips {
+    every j, soak in was.soaks {
+      now = @booth.strips[i].soaks[j]
+      now.work() == soak.work()
+        and flaws_of(now, was.paper()) == flaws_of(soak, was.paper())
+        and now.progress(was.paper()) == soak.progress(was.paper())
+        and now.needed(was.paper()) <= soak.needed(was.paper())
+    }
   }
 
   // In an unused bath, it changes no strip at all.
