@@ -144,7 +144,7 @@ test "they stay so with a remark, four refills, a timer and the longest advice" 
   tab = open_tab("/?crowd=3")
   tab.set_frame_rate(4)
   tab.click("Start New Year's Eve")
-  wait(10s)
+  wait(9s)
   for _ in 0..3 { rush(tab) }
   send(tab, "Camera", 3s)
   send(tab, "Developer", 2s)
@@ -152,5 +152,11 @@ test "they stay so with a remark, four refills, a timer and the longest advice" 
   wait(5s)
   expect tab.count(css(".foot button")) == 4
   expect tab.has_text(css(".coach p"), "too weak") and tab.count(css(".reaction")) == 1
+  expect_tidy_in_any_window(tab)
+
+  // The advice after a late refill is as long. It comes just before the fifth strip drops.
+  wait(4500ms)
+  tab.click("Refill the rinse")
+  expect tab.has_text(css(".coach p"), "too late")
   expect_tidy_in_any_window(tab)
 }
