@@ -103,19 +103,21 @@ the page changes one: a tick, an order, a stop and a refill.
 - **Papers.** Every strip keeps the paper that its customer ordered. A shift has as many of each as
   the code's table of orders says, and that table is tested against the numbers above.
 - **Soaks.** A soak starts from zero. Each tick of the shift adds one tick to the soak of each strip
-  that's lying in a bath, and to no other. Nothing else changes a soak, and the strength that it
-  records is the one that its bath has for the whole stay.
-- **Flaws.** A strip has a flaw exactly when one of its own soaks was too short for that strength, or
-  too long, by its own paper's row, and it's the flaw that the table above gives. It's spoiled exactly
-  when they add up to 50.
+  that's lying in a bath, and to no other. That tick counts for the strength that the bath has at the
+  time. Nothing else changes a soak's time, or the work that it has done.
+- **Flaws.** A strip has a flaw exactly when one of its own soaks was too short for the strengths that
+  it had, or too long, by its own paper's row, and it's the flaw that the table above gives. It's
+  spoiled exactly when they add up to 50.
 - **What's coming.** A bath's timer is given the paper and the soak that its strip is judged by, even
   while that's on the arm. An unused one is given the next paper to enter it and its present strength,
   and the camera the next paper to leave it. Each has none exactly when none is to come.
 - **Drips.** A strip leaves a liquid with its paper's drops, and loses one for every three ticks that the
   arm stands still. A bath loses 3 points for each drop that's brought to it, and the developer the wear
   of each strip that moves on, down to 40%. Nothing else weakens a bath.
-- **Refills.** A shift has two. One works exactly when some are left and the bath is weak and not in
-  use. It brings that bath to 100%, and leaves the other baths, the strips, the drops and the arm alone.
+- **Refills.** A shift has two. One is spent exactly when some are left and the bath is weak. It brings
+  that bath to 100%, moves no strip, and leaves the other baths, the drops, the arm and its orders alone.
+  By itself it changes no strip's time or flaws, and it never makes a safe span start later. In an unused
+  bath, it changes no strip at all.
 - **The arm** carries at most one strip, since its type has room for no more. It moves at most one step
   in a tick, gets nearer to its next order with each one, and is only ever lowered over a station.
   It takes hold or lets go only when it's right down at the station that it was sent to.
@@ -123,7 +125,7 @@ the page changes one: a tick, an order, a stop and a refill.
   Any other is accepted exactly when fewer than four are waiting and it can be carried out after them.
   Nothing that happens later can make it impossible. An order or a stop moves nothing by itself.
 - **Advice.** It only asks for an order that the arm will take. It never says to wait for an idle arm,
-  or for a customer or a green that isn't coming.
+  or for a customer or a green that isn't coming, and never calls a fresh bath too weak.
 - **The album** has just the delivered strips, oldest first, and they never change again. A shift is
   over exactly when it has them all.
 - **Kept albums.** The album that's made for keeping has all of a shift's delivered strips, in order,
@@ -157,8 +159,11 @@ the page changes one: a tick, an order, a stop and a refill.
   stars. For the busy ones, a search finds such a win with each of fifty crowds.
 - That a crowd's number fixes the order of its papers, that orders differ, and that the papers have no
   say in its people and faces.
-- How many points a flaw counts, on every paper, at every strength and for every time up to 26 s. The
-  stars are tested on examples.
+- How many points a flaw counts, on every paper, at every strength and for every time up to 26 s. With
+  a refill, that's at four strengths, and a refill at every 0.7 s. The stars are tested on examples.
+- That a shift in which only unused baths are refilled plays and pays as it did when no others could be,
+  on nine shifts that were recorded then. When the advice says that a refill came too late is tested on
+  examples.
 - That the clock keeps time at 4, 60 and 144 frames a second, slows down below that, and stops in a
   pause, a close-up or a hidden tab. That it runs exactly while a timer is in sight is tested at random
   scrolls and sizes of window.
