@@ -54,9 +54,9 @@ The times in the baths are the safe spans when they're fresh.
 - **Refills.** Twice in a shift, you can bring any weak bath back to 100%, even if a strip is lying in it
   or has been lifted from it. That takes no time, and leaves the other baths, the arm, its orders and the
   drops alone. The strip stays where it is, and its timer carries on. It soaks at 100% from then on, so if
-  it's not yet ready, its safe span starts sooner. The time that it has already had still counts at the
+  it's not yet ready, its safe span can start sooner. The time that it has already had still counts at the
   old strength, so a refill alone changes no picture, and one can come too late for a perfect strip. The
-  advice then says so. The close-up gives the time at each strength.
+  advice says so once there's nothing else to do. The close-up gives the time at each strength.
 - **The arm.** It remembers four orders. It ignores a repeat of the last one until it has carried that
   out and come back up, so a double click counts once. A strip doesn't soak on the arm, and can be put
   back where it came from. Any number of strips can wait at the camera.
