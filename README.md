@@ -93,24 +93,25 @@ The times in the baths are the safe spans when they're fresh.
 
 ## What's proved
 
-These hold whatever the player does. The claims about play are on `Shift` and the four ways in which
-the page changes one: a tick, an order, a stop and a refill.
+These hold whatever the player does. They cover the four things that can change a shift: a tick of the
+clock, an order, a stop and a refill. A tick is a tenth of a second, and a soak is one strip's stay in
+one bath.
 
 - **Baths.** Each holds at most one strip. A strip enters them in order, skips none, and never
   overtakes another.
 - **Faces.** Every strip keeps its own customer's four faces, in their order, and none is ever lost.
   Customers keep sitting, and their strips keep dropping on time, whatever the arm does.
 - **Papers.** Every strip keeps the paper that its customer ordered. A shift has as many of each as
-  the code's table of orders says, and that table is tested against the numbers above.
-- **Soaks.** A soak starts from zero. Each tick of the shift adds one tick to the soak of each strip
-  that's lying in a bath, and to no other. That tick counts for the strength that the bath has at the
-  time. Nothing else changes a soak's time, or the work that it has done.
-- **Flaws.** A strip has a flaw exactly when one of its own soaks was too short for the strengths that
-  it had, or too long, by its own paper's row, and it's the flaw that the table above gives. It's
-  spoiled exactly when they add up to 50.
-- **What's coming.** A bath's timer is given the paper and the soak that its strip is judged by, even
-  while that's on the arm. An unused one is given the next paper to enter it and its present strength,
-  and the camera the next paper to leave it. Each has none exactly when none is to come.
+  the code asks for. That those are the numbers above is only tested.
+- **Soaks.** A soak starts from zero. It grows with each tick that its strip lies in the bath, and that
+  tick counts at the strength that the bath has then. Nothing else changes how much a strip has soaked.
+- **Flaws.** A strip has a flaw exactly when it had too little of a bath, allowing for the bath's
+  strength, or too long in it. That goes by its own paper's times, and the flaw is the one in the table
+  above. It's spoiled exactly when its flaws come to 50 points or more. How many points each one counts,
+  and which of them names the strip, are only tested.
+- **What's coming.** A bath's timer follows the paper and the soak that its strip is judged by, even
+  while the strip is on the arm. An unused bath names the next paper to enter it, at its present
+  strength, and the camera names the next to leave it. They name none only when no more are coming.
 - **Drips.** A strip leaves a liquid with its paper's drops, and loses one for every three ticks that the
   arm stands still. A bath loses 3 points for each drop that's brought to it, and the developer the wear
   of each strip that moves on, down to 40%. Nothing else weakens a bath.
@@ -124,22 +125,27 @@ the page changes one: a tick, an order, a stop and a refill.
 - **Orders.** One is ignored only if it repeats the last, or the clip is still down at that station.
   Any other is accepted exactly when fewer than four are waiting and it can be carried out after them.
   Nothing that happens later can make it impossible. An order or a stop moves nothing by itself.
-- **Advice.** It only asks for an order that the arm will take. It never says to wait for an idle arm,
-  or for a customer or a green that isn't coming, and never calls a fresh bath too weak.
+- **Advice.** It only asks for an order that the arm will take, and never calls a fresh bath too weak.
+  It never says to wait for an idle arm, or for a customer who isn't coming. Nor should it say to wait
+  for a green that isn't coming, but only part of that is proved: when it says "Let it soak", at least
+  one strip has a green ahead. Nothing proves that it's right to lift, drain or put back a strip when it
+  says so, or that a refill came too late. REVIEWS.md has cases where the advice is wrong.
 - **The album** has just the delivered strips, oldest first, and they never change again. A shift is
   over exactly when it has them all.
-- **Kept albums.** The album that's made for keeping has all of a shift's delivered strips, in order,
-  and there's none before the first. Its saved text reads back with the same faces, papers, soaks and
-  waits, which are all that a strip's look and pay depend on. Storing it and fetching it are only tested.
-- **Pay.** A customer's wait grows with each tick until their strip is delivered. A strip pays its own
-  paper's price and tip, as given above. Whatever the two waits, a flawed strip never pays more than a
-  perfect one on the same paper. No strip pays more for a longer wait, and only a spoiled one is free.
-- **Where the money went.** The four amounts are never negative, and add up to the possible takings, for
-  each paper and in total, which is $1 a head. Taken is what the delivered strips paid, lost to waiting
-  is what their tips shrank by, and not delivered is the most that the others could have paid.
-- **The page.** Only its clock ticks the shift or asks for an album to be kept, and nothing that happens
-  while it's muted makes a sound. Prints that differ in their number or place on the page get different
-  ids for their filters.
+- **Kept albums.** A shift has an album to keep from its first delivery on, with all its delivered
+  strips in order. Its saved text reads back with the same faces, papers, soaks and waits, which are all
+  that a strip's look and pay depend on. Storing it in the browser and fetching it are only tested.
+- **Pay.** A customer waits from when their strip drops until it's delivered. A strip pays its own
+  paper's price and tip, as given above. A flawed strip never pays more than a perfect one on the same
+  paper, however late that one is. No strip pays more for a longer wait, and only a spoiled one is free.
+  Adding up the pay for the takings, the stars and your best is only tested.
+- **Where the money went.** In each row of the summary's table, the four amounts are never negative, and
+  add up to the possible takings, which in total are $1 a head. Taken is what the delivered strips paid.
+  Lost to waiting is what their tips shrank by, and not delivered is the most that the others could have
+  paid. Those last two are proved for each paper's row, and only tested for the total.
+- **The page.** Only its clock makes time pass in a shift, or saves an album. The code that plays the
+  booth's sounds starts none while it's muted. That no print is drawn with another's flaws is only
+  tested, though the ids that keep them apart are proved to differ.
 
 ### Where the proofs stop
 
@@ -155,8 +161,9 @@ the page changes one: a tick, an order, a stop and a refill.
 ## What's only tested
 
 - That the rules add up to a game: the faces on a strip are the ones that were being pulled at the
-  flashes, the arm takes as long as it should, the advice is good, and each shift can be won with three
-  stars. For the busy ones, a search finds such a win with each of fifty crowds.
+  flashes, the arm takes as long as it should, and each shift can be won with three stars. For the busy
+  ones, a search finds such a win with each of fifty crowds. Quiet Tuesday comes out perfect for a player
+  who looks at the advice at a steady rate, once a second or faster, and acts on it at once.
 - That a crowd's number fixes the order of its papers, that orders differ, and that the papers have no
   say in its people and faces.
 - How many points a flaw counts, on every paper, at every strength and for every time up to 26 s. With
