@@ -1,4 +1,3 @@
-import ./advice { advise }
 import ./pay { takings }
 import ./strip { following }
 
@@ -165,14 +164,7 @@ fn hasty_shift(rota: Rota, seed: Int) -> (Int, Int, Int) {
   while not shift.is_over() {
     bath = Bath.all[rng.below(Bath.all.size)]
     if rng.chance(0.02) and not shift.booth.is_in_use(bath) { shift.renew(bath) }
-    to = match advise(shift) {
-      :drain(next) => some(next)
-      :wait_for_baths if rng.chance(0.02) => some(Station.all[Int(bath) + 1])
-      :soak_longer(from) if rng.chance(0.5) => some(following(from))
-      advice => advice.station()
-    }
-
-    if to is some(station) {
+    if hasty_order(shift, bath, edit rng) is some(station) {
       shift.order(station) catch _ {}
     }
 
@@ -183,6 +175,38 @@ fn hasty_shift(rota: Rota, seed: Int) -> (Int, Int, Int) {
   album = shift.album()
   points = album.flat_map(strip => strip.look().flaws).sum(flaw => flaw.severity)
   (takings(album), points, album.sum(strip => strip.age))
+}
+
+// The player's next click. It doesn't ask the advice, so the clicks stay the same if that changes.
+fn hasty_order(shift: Shift, whim: Bath, edit rng: random.Rng) -> Station? {
+  booth = shift.plan()
+  if booth.carried() is some(strip) {
+    from = strip.station
+    if strip.progress() != :early {
+      return if is_blocked(booth, from) { from } else { following(from) }
+    }
+
+    if shift.arm.is_full() or shift.arm.is_repeat(from) { return none }
+    return if rng.chance(0.5) { following(from) } else { from }
+  }
+
+  var movable = List<(Int, Station)>(), is_waiting = false
+  for strip in booth.strips {
+    soak = strip.current_soak() else continue
+    if strip.progress() == :early {
+      is_waiting = is_waiting or soak.has_safe_span(strip.paper())
+    } else if not is_blocked(booth, strip.station) {
+      movable.push((soak.longest(strip.paper()) - soak.ticks, strip.station))
+    }
+  }
+
+  if movable.min_by(((ticks_left, _)) => ticks_left) is some((_, from)) { return from }
+  if not booth.resting_at(:camera).is_empty() and not is_blocked(booth, :camera) { return :camera }
+  if is_waiting and rng.chance(0.02) { Station.all[Int(whim) + 1] } else { none }
+}
+
+fn is_blocked(booth: Booth, from: Station) -> Bool {
+  following(from).bath is some(bath) and booth.is_in_use(bath)
 }
 
 test "a shift in which only unused baths are refilled plays and pays as it always has" {
