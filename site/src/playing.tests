@@ -49,3 +49,33 @@ pub fn rush(tab: BrowserTab) {
     wait(2500ms)
   }
 }
+
+// Takes the oldest strip from the camera, gives it 7 seconds in the developer, and ends just as
+// it's dipped wet in the rinse.
+pub fn dip_wet_in_rinse(tab: BrowserTab) {
+  send(tab, "Camera", 3s)
+  send(tab, "Developer", 7400ms)
+  tab.click("Developer")
+  send(tab, "Rinse", 1600ms)
+}
+
+// Ziggy's Glossy, the last of Quiet Tuesday, has just gone into a rinse at 40%, which has no green.
+pub fn glossy_in_spent_rinse() -> BrowserTab {
+  tab = first_strip_waiting()
+  wait(50s)
+  for _ in 0..3 { rush(tab) }
+  dip_wet_in_rinse(tab)
+  tab
+}
+
+// Kofi's Express has just gone into a rinse at 43%, in which it's safe only at 7.0 seconds.
+pub fn express_in_weak_rinse() -> BrowserTab {
+  tab = first_strip_waiting(crowd: 16, rota: :new_year)
+  for _ in 0..3 {
+    rush(tab)
+    wait(1s)
+  }
+
+  dip_wet_in_rinse(tab)
+  tab
+}

@@ -1,0 +1,88 @@
+// What the page says about a strip whose bath has little green, or none.
+import test_tabs { BrowserTab, css, wait }
+
+import ./playing { express_in_weak_rinse, glossy_in_spent_rinse, send }
+
+with test_tabs
+
+const too_weak = "The rinse is too weak for a perfect strip. Lift it as its needle nears the red."
+const needs_longer = "That strip needs longer in the rinse. You can put it back."
+const drain = "Hold still while it drips, or the drops will weaken the fixer."
+
+fn advice(tab: BrowserTab) -> Text { tab.texts(css(".coach p"))[0] }
+
+// Lifts a strip once it has had `time` more, and ends as the clip comes up.
+fn lift_after(tab: BrowserTab, station: Str, time: Duration) {
+  wait(time - 400ms)
+  send(tab, station, 800ms)
+}
+
+test "a strip with no green is done a second before the red" {
+  set_time_limit(5m)
+  tab = glossy_in_spent_rinse()
+  wait(6900ms)
+  expect tab.texts(css("#station-rinse :is(.time, .strength)")) == ["6.9 s Not yet", "40%"]
+  expect advice(tab) == too_weak and tab.count(css(".advised")) == 0
+  wait(100ms)
+  expect advice(tab) == "The strip in the rinse is done. Lift it out."
+  expect tab.texts(css("#station-rinse .advised")) == ["Lift Ziggy"]
+}
+
+test "on the arm, it needs longer only if it was lifted before then" {
+  set_time_limit(5m)
+  (time, at_first, drained) =
+    each((6900ms, needs_longer, needs_longer), (7s, drain, "Now take it to the fixer."))
+  tab = glossy_in_spent_rinse()
+  lift_after(tab, "Rinse", time)
+  expect advice(tab) == at_first
+  wait(2s)
+  expect advice(tab) == drained
+}
+
+test "a strip that's lifted just before the red in two spent baths goes on, and is passable" {
+  set_time_limit(5m)
+  tab = glossy_in_spent_rinse()
+  lift_after(tab, "Rinse", 8s)
+  expect advice(tab) == drain
+  send(tab, "Fixer", 800ms)
+  lift_after(tab, "Fixer", 15s)
+  expect advice(tab) == "Hold still while it drips, or the drops will weaken the dryer."
+  wait(2s)
+  expect advice(tab) == "Now take it to the dryer."
+  send(tab, "Dryer", 800ms)
+  lift_after(tab, "Dryer", 13400ms)
+  send(tab, "Slot", 1s)
+  tab.click("Look at Ziggy's strip")
+  expect tab.texts(css(".figures"))[1..] == [
+    "Rinse 8.0 s at 40% Too weak",
+    "Fixer 15.0 s at 40% Too weak",
+    "Dryer 13.4 s at 55% Safe 12.8–14.0 s",
+  ]
+  expect tab.texts(css("dialog h2")) == ["Ziggy: Fogged"]
+  expect tab.has_text(css(".receipt"), "for a passable strip")
+}
+
+test "it's the same after a refill that came too late" {
+  set_time_limit(5m)
+  tab = glossy_in_spent_rinse()
+  wait(6700ms)
+  tab.click("Refill the rinse")
+  expect advice(tab)
+    == "It's too late for a perfect strip. Lift it as the rinse's needle nears the red."
+  wait(300ms)
+  expect advice(tab) == "The strip in the rinse is done. Lift it out."
+  send(tab, "Rinse", 3s)
+  expect advice(tab) == "Now take it to the fixer."
+}
+
+test "a strip that's short of its green isn't to be put back if that would take it into the red" {
+  set_time_limit(5m)
+  (time, at_first, drained) =
+    each((6200ms, needs_longer, needs_longer), (6300ms, drain, "Now take it to the fixer."))
+  tab = express_in_weak_rinse()
+  expect tab.texts(css("#station-rinse :is(.job, .strength)")) == ["Working…", "43%"]
+  lift_after(tab, "Rinse", time)
+  expect advice(tab) == at_first
+  wait(2s)
+  expect advice(tab) == drained
+}
