@@ -17,6 +17,19 @@ pub type Advice =
   | refilled_too_late(Station)
   | all_done
 
+// README.md's rule for when a strip is done with its bath, written apart from the code's.
+spec fn counts_as_done(strip: Strip) -> Bool {
+  soak = strip.current_soak() else return false
+  green = soak.needed(strip.paper())
+  red = soak.longest(strip.paper())
+  soak.ticks >= if green <= red { green } else { red - 10 }
+}
+
+spec fn ticks_before_red(strip: Strip) -> Int {
+  soak = strip.current_soak() else return 0
+  soak.longest(strip.paper()) - soak.ticks
+}
+
 // This goes by where the arm's orders will leave things, so it's never what was just ordered.
 pub fn advise(shift: Shift) -> Advice {
   // It never sends the arm where there would be nothing that it could do.
@@ -34,6 +47,33 @@ pub fn advise(shift: Shift) -> Advice {
     any strip in shift.plan().strips {
       strip.current_soak() is some(soak)
         and soak.ticks < soak.needed(strip.paper()) <= soak.longest(strip.paper())
+    }
+  }
+
+  // It never says that a strip needs longer when putting it back would take it into the red.
+  claim if result is :soak_longer(station) {
+    shift.plan().carried() is some(strip)
+      and strip.station == station
+      and ticks_before_red(strip) >= 8
+  }
+
+  // Otherwise a strip on the arm needs longer exactly when it isn't done.
+  claim if result != :wait_for_arm
+      and shift.plan().carried() is some(strip)
+      and ticks_before_red(strip) >= 8 {
+    (result is :soak_longer(_)) == not counts_as_done(strip)
+  }
+
+  // It says to lift only a strip that's done, and doesn't leave one that could move on.
+  claim if result is :lift(station) and station != :camera {
+    any strip in shift.plan().strips { strip.station == station and counts_as_done(strip) }
+  }
+
+  claim if result != :wait_for_arm and shift.plan().held is none {
+    every strip in shift.plan().strips {
+      if counts_as_done(strip) and has_room_after(shift.plan(), strip.station) {
+        result is :lift(station) and station != :camera
+      }
     }
   }
 
