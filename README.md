@@ -72,6 +72,10 @@ The times in the baths are the safe spans when they're fresh.
   never negative, and add up to the possible takings.
 - **Advice.** The line under the controls doesn't look ahead. It gives a perfect Quiet Tuesday only to
   a player who follows it within a second. A slower one needs luck, and the busy shifts need a plan.
+- **When a strip is done.** For the advice, that's from the start of its green. One with no green, since
+  its bath is too weak or was refilled too late, is done from a second before the red. A strip on the arm
+  needs longer if it isn't done and has at least 0.8 s left before the red, which is the least that
+  putting it back adds. Otherwise it's to go on, or to be put back only because the next bath is taken.
 - **The clock** stops in a pause, in a close-up, and when you leave the window. If the browser stalls,
   a frame counts for a quarter of a second at most.
 - **On hold.** No time passes while the baths' timers, with their gauges, are scrolled wholly out of the

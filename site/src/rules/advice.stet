@@ -1,5 +1,6 @@
 // What an old hand would do next. The advice is sound but doesn't look ahead, so it's enough for
 // a quiet shift and leaves room to do better on a busy one.
+import ./arm { put_back_ticks }
 import ./booth { Booth }
 import ./shift { Shift }
 import ./strip { Station, Strip, following }
@@ -119,7 +120,10 @@ fn next_step(shift: Shift) -> Advice {
 }
 
 fn advise_carrying(booth: Booth, strip: Strip) -> Advice {
-  if strip.station != :camera and not is_done(strip) { return :soak_longer(strip.station) }
+  if strip.station != :camera and not is_done(strip) and ticks_to_spare(strip) >= put_back_ticks {
+    return :soak_longer(strip.station)
+  }
+
   if not has_room_after(booth, strip.station) { return :make_room(strip.station) }
   next = following(strip.station)
   if booth.drops() > 0 { :drain(next) } else { :pass_on(next) }
@@ -135,7 +139,7 @@ pub fn Advice.station(self) -> Station? {
 }
 
 fn is_done(strip: Strip) -> Bool {
-  strip.current_soak() is some(soak) and soak.progress(strip.paper()) != :early
+  strip.current_soak() is some(soak) and soak.is_done(strip.paper())
 }
 
 fn will_be_ready(strip: Strip) -> Bool {

@@ -132,28 +132,29 @@ test "the advice finishes a shift from any muddle, and calls only a spent bath t
   expect shift.plan().resting_at(:slot).size == 10
 }
 
-// Every tick of twenty shifts whose player never drains a strip, and now and then lifts or refills
-// at random. So the baths are soon weak, and hold several strips with little green or none.
-fn careless_moments() -> List<Shift> {
-  var moments = List<Shift>()
-  for seed in 1..=20 {
-    var shift = Shift(:new_year, seed), rng = random.new(seed)
-    while not shift.is_over() {
-      if rng.chance(0.001) { shift.renew(Bath.all[rng.below(Bath.all.size)]) }
-      to = match advise(shift) {
-        _ if rng.chance(0.05) => some(Station.all[rng.below(Station.all.size)])
-        :drain(next) => some(next)
-        :soak_longer(from) if rng.chance(0.5) => some(following(from))
-        advice => advice.station()
-      }
-
-      moments.push(shift)
-      if to is some(station) {
-        shift.order(station) catch _ {}
-      }
-
-      shift.tick()
+// Every tick of a shift whose player never drains a strip, fears the red, and now and then clicks
+// at random. So its baths are soon weak, and hold several strips with little green or none.
+fn careless_shift(seed: Int) -> List<Shift> {
+  var shift = Shift(:new_year, seed), rng = random.new(seed), moments = List<Shift>()
+  while not shift.is_over() {
+    if rng.chance(0.001) { shift.renew(Bath.all[rng.below(Bath.all.size)]) }
+    near_red = shift.booth.strips.first_where(
+      strip => strip.progress() == :early and ticks_to_spare(strip) <= 12
+    )
+    to = match advise(shift) {
+      _ if rng.chance(0.02) => some(Station.all[rng.below(Station.all.size)])
+      :wait_for_baths => near_red?.station
+      :drain(next) => some(next)
+      :soak_longer(from) if rng.chance(0.5) => some(following(from))
+      advice => advice.station()
     }
+
+    moments.push(shift)
+    if to is some(station) {
+      shift.order(station) catch _ {}
+    }
+
+    shift.tick()
   }
 
   moments
@@ -161,19 +162,25 @@ fn careless_moments() -> List<Shift> {
 
 // The claims take a put-back to cost 8 ticks. This asks the arm.
 test "a strip that needs longer can be put back and lifted again before the red" {
-  var least_to_spare = Int.max_value()
-  for shift in careless_moments() {
-    :soak_longer(station) = advise(shift) else continue
-    var after = copy shift
-    for _ in 0..2 {
-      while after.arm.is_repeat(station) { after.tick() }
-      after.order(station)
+  var to_spare = List<Int>()
+  for seed in 1..=60 {
+    for shift in careless_shift(seed) {
+      if advise(shift) is :soak_longer(station) {
+        to_spare.push(ticks_to_spare(dip_again(shift, station)))
+      }
     }
-
-    while not after.arm.orders.is_empty() { after.tick() }
-    strip = after.booth.carried() else panic("it has been lifted again")
-    least_to_spare = min(least_to_spare, ticks_to_spare(strip))
   }
 
-  expect least_to_spare == 0
+  expect to_spare.min() == 0
+}
+
+// Puts back the strip on the arm, and lifts it again as soon as the arm can.
+fn dip_again(take shift: Shift, station: Station) -> Strip {
+  for _ in 0..2 {
+    while shift.arm.is_repeat(station) { shift.tick() }
+    shift.order(station)
+  }
+
+  while not shift.arm.orders.is_empty() { shift.tick() }
+  shift.booth.carried() else panic("it has just been lifted")
 }

@@ -6,6 +6,10 @@ import ./strip { Station }
 pub const steps_between_stations = 4
 pub const full_depth = 4
 
+// A strip that's put back soaks for at least as long as the clip takes to come up and go down
+// again.
+pub const put_back_ticks = 2 * full_depth
+
 pub const most_orders = 4
 
 pub fn place_of(station: Station) -> Int { Int(station) * steps_between_stations }

@@ -81,6 +81,11 @@ pub fn Soak.needed(self, paper: Paper) -> Int {
 
 pub fn Soak.has_safe_span(self, paper: Paper) -> Bool { @needed(paper) <= @longest(paper) }
 
+// Whether it's time to move on. With no safe span to wait for, that's a second before the end.
+pub fn Soak.is_done(self, paper: Paper) -> Bool {
+  @ticks >= if @has_safe_span(paper) { @needed(paper) } else { @longest(paper) - ticks_per_second }
+}
+
 // The last stretch of a safe span, in which the player is told to hurry.
 const warning_ticks = 20
 
