@@ -1,7 +1,9 @@
 // What the page says about a strip whose bath has little green, or none.
 import test_tabs { BrowserTab, css, wait }
 
-import ./playing { express_in_weak_rinse, glossy_in_spent_rinse, send }
+import ./playing {
+  dip_wet_in_rinse, express_in_weak_rinse, glossy_in_spent_rinse, rush, send, start_shift,
+}
 
 with test_tabs
 
@@ -10,6 +12,8 @@ const needs_longer = "That strip needs longer in the rinse. You can put it back.
 const drain = "Hold still while it drips, or the drops will weaken the fixer."
 
 fn advice(tab: BrowserTab) -> Text { tab.texts(css(".coach p"))[0] }
+
+fn timer(tab: BrowserTab, bath: Str) -> Text { tab.texts(css("#station-{bath} .time"))[0] }
 
 // Lifts a strip once it has had `time` more, and ends as the clip comes up.
 fn lift_after(tab: BrowserTab, station: Str, time: Duration) {
@@ -26,6 +30,14 @@ test "a strip with no green is done a second before the red" {
   wait(100ms)
   expect advice(tab) == "The strip in the rinse is done. Lift it out."
   expect tab.texts(css("#station-rinse .advised")) == ["Lift Ziggy"]
+  for (time, reading) in [
+    (0s, "7.0 s Lift now"),
+    (1s, "8.0 s Lift now"),
+    (100ms, "8.1 s Too long!"),
+  ] {
+    wait(time)
+    expect timer(tab, "rinse") == reading
+  }
 }
 
 test "on the arm, it needs longer only if it was lifted before then" {
@@ -70,6 +82,7 @@ test "it's the same after a refill that came too late" {
   expect advice(tab)
     == "It's too late for a perfect strip. Lift it as the rinse's needle nears the red."
   wait(300ms)
+  expect timer(tab, "rinse") == "7.0 s Lift now"
   expect advice(tab) == "The strip in the rinse is done. Lift it out."
   send(tab, "Rinse", 3s)
   expect advice(tab) == "Now take it to the fixer."
@@ -85,4 +98,32 @@ test "a strip that's short of its green isn't to be put back if that would take 
   expect advice(tab) == at_first
   wait(2s)
   expect advice(tab) == drained
+}
+
+test "a refill that's just in time leaves a green to wait for, so its timer doesn't say to lift" {
+  set_time_limit(5m)
+  tab = glossy_in_spent_rinse()
+  wait(6600ms)
+  tab.click("Refill the rinse")
+  wait(1300ms)
+  expect timer(tab, "rinse") == "7.9 s Not yet"
+  expect advice(tab) == "Let it soak. Lift a strip when its needle is in the green."
+  wait(100ms)
+  expect timer(tab, "rinse") == "8.0 s Hurry!"
+}
+
+test "a strip with no green is warned of while another is soaking" {
+  set_time_limit(5m)
+  tab = start_shift(:new_year, 2)
+  wait(70s)
+  for _ in 0..3 { rush(tab) }
+  dip_wet_in_rinse(tab)
+  tab.click("Camera")
+  send(tab, "Developer", 3s)
+  expect tab.texts(css("#station-rinse .strength")) == ["49%"]
+  expect tab.texts(css(".time"))[..2] == ["0.2 s Not yet", "3.0 s Not yet"]
+  expect advice(tab) == too_weak
+  wait(4s)
+  expect tab.texts(css(".time"))[..2] == ["4.2 s Not yet", "7.0 s Lift now"]
+  expect advice(tab) == "The strip in the rinse is done. Lift it out."
 }
