@@ -31,6 +31,12 @@ spec fn ticks_before_red(strip: Strip) -> Int {
   soak.longest(strip.paper()) - soak.ticks
 }
 
+// Whether a strip is at a bath, isn't done with it, and has no green ahead.
+spec fn has_only_red_ahead(strip: Strip) -> Bool {
+  soak = strip.current_soak() else return false
+  not counts_as_done(strip) and not (soak.ticks < soak.needed(strip.paper()) <= soak.longest(strip.paper()))
+}
+
 // This goes by where the arm's orders will leave things, so it's never what was just ordered.
 pub fn advise(shift: Shift) -> Advice {
   // It never sends the arm where there would be nothing that it could do.
@@ -48,6 +54,34 @@ pub fn advise(shift: Shift) -> Advice {
     any strip in shift.plan().strips {
       strip.current_soak() is some(soak)
         and soak.ticks < soak.needed(strip.paper()) <= soak.longest(strip.paper())
+    }
+  }
+
+  // It says to let it soak only if every soaking strip that isn't done has a green ahead, both now
+  // and once the arm has carried out its orders.
+  claim if result == :wait_for_baths {
+    (every i, strip in shift.booth.strips { shift.booth.held == i or not has_only_red_ahead(strip) })
+      and every strip in shift.plan().strips { not has_only_red_ahead(strip) }
+  }
+
+  // With nothing to move, it warns of a strip that has none, whatever else is soaking.
+  claim if shift.plan().held is none and any strip in shift.plan().strips { has_only_red_ahead(strip) } {
+    result is :lift(_) | :wait_for_arm | :too_weak(_) | :refilled_too_late(_)
+  }
+
+  // That's the one with the least time left, or on a tie the one nearest the slot. It's called too
+  // late exactly when its bath was refilled under it.
+  claim if result is :too_weak(station) | :refilled_too_late(station) {
+    any strip in shift.plan().strips {
+      strip.station == station
+        and has_only_red_ahead(strip)
+        and (result is :too_weak(_)) == (strip.current_soak()?.refilled_at is none)
+        and every other in shift.plan().strips {
+          if has_only_red_ahead(other) {
+            ticks_before_red(strip) < ticks_before_red(other)
+              or ticks_before_red(strip) == ticks_before_red(other) and Int(station) >= Int(other.station)
+          }
+        }
     }
   }
 
