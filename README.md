@@ -76,6 +76,11 @@ The times in the baths are the safe spans when they're fresh.
   its bath is too weak or was refilled too late, is done from a second before the red. A strip on the arm
   needs longer if it isn't done and has at least 0.8 s left before the red, which is the least that
   putting it back adds. Otherwise it's to go on, or to be put back only because the next bath is taken.
+- **A strip with no green.** Its timer says "Lift now" in the last second before the red, with no sound.
+  Until then, if there's nothing to move, the advice says that its bath is too weak or that the refill
+  came too late, whatever else is soaking. Of several, it names the one with the least time left, and on
+  a tie the one nearest the slot. If the arm has been told to move it, the advice is to let the arm catch
+  up, where it would otherwise be "Let it soak".
 - **The clock** stops in a pause, in a close-up, and when you leave the window. If the browser stalls,
   a frame counts for a quarter of a second at most.
 - **On hold.** No time passes while the baths' timers, with their gauges, are scrolled wholly out of the

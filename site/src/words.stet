@@ -1,7 +1,7 @@
 // What the page says about a shift.
 import ./rules/advice { Advice }
 import ./rules/arm { most_orders }
-import ./rules/baths { Progress, Soak, full_strength, seconds }
+import ./rules/baths { Soak, full_strength, seconds }
 import ./rules/booth { Booth, Refusal }
 import ./rules/papers { Paper }
 import ./rules/strip { Station, Strip }
@@ -34,11 +34,13 @@ pub fn soak_figures(soak: Soak) -> Text {
   if refilled_at == 0 { fresh } else { "{seconds(soak.ticks)} s: {weak}, then {fresh}" }
 }
 
-pub table progress_word(progress: Progress) -> Str {
-  :early   => "Not yet"
-  :ready   => "Ready"
-  :urgent  => "Hurry!"
-  :overdue => "Too long!"
+pub fn timer_word(soak: Soak, paper: Paper) -> Str {
+  match soak.progress(paper) {
+    :early => if soak.is_done(paper) { "Lift now" } else { "Not yet" }
+    :ready => "Ready"
+    :urgent => "Hurry!"
+    :overdue => "Too long!"
+  }
 }
 
 pub fn advice_line(advice: Advice) -> Text {

@@ -34,7 +34,7 @@ test "every timer says when to lift before it says \"Too long!\", and is ready o
         // Whether it would be flawless at the very end, if nothing more were done.
         has_green =
           flaws_of(Soak { ..soak, ticks: max(red, soak.refilled_at else 0) }, paper).is_empty()
-        word = progress_word(soak.progress(paper))
+        word = timer_word(soak, paper)
         expect (word is "Ready" | "Hurry!") == flaws_of(soak, paper).is_empty()
         expect (word == "Too long!") == (soak.ticks > red)
         expect (word == "Lift now") == (not has_green and red - 10 <= soak.ticks <= red)

@@ -34,7 +34,8 @@ spec fn ticks_before_red(strip: Strip) -> Int {
 // Whether a strip is at a bath, isn't done with it, and has no green ahead.
 spec fn has_only_red_ahead(strip: Strip) -> Bool {
   soak = strip.current_soak() else return false
-  not counts_as_done(strip) and not (soak.ticks < soak.needed(strip.paper()) <= soak.longest(strip.paper()))
+  not counts_as_done(strip)
+    and not (soak.ticks < soak.needed(strip.paper()) <= soak.longest(strip.paper()))
 }
 
 // This goes by where the arm's orders will leave things, so it's never what was just ordered.
@@ -60,29 +61,9 @@ pub fn advise(shift: Shift) -> Advice {
   // It says to let it soak only if every soaking strip that isn't done has a green ahead, both now
   // and once the arm has carried out its orders.
   claim if result == :wait_for_baths {
-    (every i, strip in shift.booth.strips { shift.booth.held == i or not has_only_red_ahead(strip) })
-      and every strip in shift.plan().strips { not has_only_red_ahead(strip) }
-  }
-
-  // With nothing to move, it warns of a strip that has none, whatever else is soaking.
-  claim if shift.plan().held is none and any strip in shift.plan().strips { has_only_red_ahead(strip) } {
-    result is :lift(_) | :wait_for_arm | :too_weak(_) | :refilled_too_late(_)
-  }
-
-  // That's the one with the least time left, or on a tie the one nearest the slot. It's called too
-  // late exactly when its bath was refilled under it.
-  claim if result is :too_weak(station) | :refilled_too_late(station) {
-    any strip in shift.plan().strips {
-      strip.station == station
-        and has_only_red_ahead(strip)
-        and (result is :too_weak(_)) == (strip.current_soak()?.refilled_at is none)
-        and every other in shift.plan().strips {
-          if has_only_red_ahead(other) {
-            ticks_before_red(strip) < ticks_before_red(other)
-              or ticks_before_red(strip) == ticks_before_red(other) and Int(station) >= Int(other.station)
-          }
-        }
-    }
+    (every i, strip in shift.booth.strips {
+      shift.booth.held == i or not has_only_red_ahead(strip)
+    }) and every strip in shift.plan().strips { not has_only_red_ahead(strip) }
   }
 
   // It never says that a strip needs longer when putting it back would take it into the red.
@@ -92,26 +73,6 @@ pub fn advise(shift: Shift) -> Advice {
       and ticks_before_red(strip) >= 8
   }
 
-  // Otherwise a strip on the arm needs longer exactly when it isn't done.
-  claim if result != :wait_for_arm
-      and shift.plan().carried() is some(strip)
-      and ticks_before_red(strip) >= 8 {
-    (result is :soak_longer(_)) == not counts_as_done(strip)
-  }
-
-  // It says to lift only a strip that's done, and doesn't leave one that could move on.
-  claim if result is :lift(station) and station != :camera {
-    any strip in shift.plan().strips { strip.station == station and counts_as_done(strip) }
-  }
-
-  claim if result != :wait_for_arm and shift.plan().held is none {
-    every strip in shift.plan().strips {
-      if counts_as_done(strip) and has_room_after(shift.plan(), strip.station) {
-        result is :lift(station) and station != :camera
-      }
-    }
-  }
-
   // It never calls a fresh bath too weak.
   claim if result is :too_weak(station) and station.bath is some(bath) {
     shift.plan().strength(bath) < 100
@@ -119,6 +80,12 @@ pub fn advise(shift: Shift) -> Advice {
 
   // It never says that the work is done while a customer has yet to sit.
   claim if result == :all_done { shift.booth.strips.size == shift.rota.customers }
+
+  // It's the next step, unless that's an order that the arm isn't ready for.
+  claim result == next_step(shift)
+    or result == :wait_for_arm
+      and next_step(shift).station() is some(to)
+      and (shift.arm.orders.size == 4 or shift.arm.is_repeat(to))
 
   advice = next_step(shift)
   to = advice.station() else return advice
@@ -131,6 +98,25 @@ fn next_step(shift: Shift) -> Advice {
     shift.plan().strength(bath) < 100
   }
 
+  // Only a strip that's done is to be lifted from a bath, and none that could move on is left
+  // there.
+  claim if result is :lift(station) and station != :camera {
+    any strip in shift.plan().strips { strip.station == station and counts_as_done(strip) }
+  }
+
+  claim if shift.plan().held is none {
+    every strip in shift.plan().strips {
+      if counts_as_done(strip) and has_room_after(shift.plan(), strip.station) {
+        result is :lift(station) and station != :camera
+      }
+    }
+  }
+
+  // With nothing to move, it gives any warning that there is, whatever else is soaking.
+  claim if shift.plan().held is none and warning(shift.plan()) is some(advice) {
+    result is :lift(_) or result == advice
+  }
+
   booth = shift.plan()
   if booth.carried() is some(strip) { return advise_carrying(booth, strip) }
 
@@ -140,20 +126,59 @@ fn next_step(shift: Shift) -> Advice {
     return :lift(:camera)
   }
 
-  if booth.strips.any(will_be_ready) { return :wait_for_baths }
+  if warning(booth) is some(advice) { return advice }
 
-  // The leading strip has room to move on, so it's neither done nor ever going to be ready.
+  // A strip with no green may still be in its bath, though the arm has been told to move it.
+  if is_soaking_without_green(shift.booth) { return :wait_for_arm }
+
+  // The leading strip has room to move on, so it isn't done, and has a green ahead.
   if booth.strips.first_where(strip => strip.station.bath is not none) is some(strip) {
     prove has_room_after(booth, strip.station)
-    prove not is_done(strip) and not will_be_ready(strip)
-    was_refilled = strip.current_soak()?.refilled_at is not none
-    return if was_refilled { :refilled_too_late(strip.station) } else { :too_weak(strip.station) }
+    prove not is_done(strip) and not needs_warning(strip)
+    return :wait_for_baths
   }
 
   if shift.pose() is none { :all_done } else { :wait_for_customer }
 }
 
+// What to say about the strips that have no green to wait for.
+fn warning(booth: Booth) -> Advice? {
+  claim (result is none) == every strip in booth.strips { not has_only_red_ahead(strip) }
+
+  // It names the one with the least time left, or on a tie the one nearest the slot. That one is
+  // too late exactly when its bath was refilled under it.
+  claim if result is some(advice) {
+    any strip in booth.strips {
+      was_refilled = strip.current_soak()?.refilled_at is not none
+      has_only_red_ahead(strip)
+        and advice
+          == (if was_refilled {
+            Advice.refilled_too_late(strip.station)
+          } else {
+            Advice.too_weak(strip.station)
+          })
+        and every other in booth.strips {
+          if has_only_red_ahead(other) {
+            ticks_before_red(strip) < ticks_before_red(other)
+              or ticks_before_red(strip) == ticks_before_red(other)
+                and Int(strip.station) >= Int(other.station)
+          }
+        }
+    }
+  }
+
+  // The strips are oldest first, which settles a tie.
+  strip = try booth.strips.filter(needs_warning).min_by(ticks_to_spare)
+  was_refilled = strip.current_soak()?.refilled_at is not none
+  if was_refilled { :refilled_too_late(strip.station) } else { :too_weak(strip.station) }
+}
+
 fn advise_carrying(booth: Booth, strip: Strip) -> Advice {
+  proved require strip.station != :slot
+
+  // A strip needs longer exactly when it isn't done, and there's time to put it back.
+  claim (result is :soak_longer(_)) == (not counts_as_done(strip) and ticks_before_red(strip) >= 8)
+
   if strip.station != :camera and not is_done(strip) and ticks_to_spare(strip) >= put_back_ticks {
     return :soak_longer(strip.station)
   }
@@ -173,13 +198,27 @@ pub fn Advice.station(self) -> Station? {
 }
 
 fn is_done(strip: Strip) -> Bool {
+  claim result == counts_as_done(strip)
+
   strip.current_soak() is some(soak) and soak.is_done(strip.paper())
 }
 
-fn will_be_ready(strip: Strip) -> Bool {
+fn needs_warning(strip: Strip) -> Bool {
+  claim result == has_only_red_ahead(strip)
+
   strip.current_soak() is some(soak)
-    and soak.progress(strip.paper()) == :early
-    and soak.has_safe_span(strip.paper())
+    and not soak.has_safe_span(strip.paper())
+    and not is_done(strip)
+}
+
+fn is_soaking_without_green(booth: Booth) -> Bool {
+  claim result == any i, strip in booth.strips { booth.held != i and has_only_red_ahead(strip) }
+
+  for i, strip in booth.strips {
+    if booth.held != i and needs_warning(strip) { return true }
+  }
+
+  false
 }
 
 fn ticks_to_spare(strip: Strip) -> Int {

@@ -184,3 +184,19 @@ fn dip_again(take shift: Shift, station: Station) -> Strip {
   while not shift.arm.orders.is_empty() { shift.tick() }
   shift.booth.carried() else panic("it has just been lifted")
 }
+
+test "of several strips with no green, it names the one nearest its red, and then nearest the slot" {
+  var ties = 0, overtaken = 0
+  for seed in 1..=60 {
+    for shift in careless_shift(seed) {
+      (:too_weak(station) | :refilled_too_late(station)) = advise(shift) else continue
+      [ahead, behind] = shift.plan().strips.filter(needs_warning) else continue
+      lead = ticks_to_spare(behind) - ticks_to_spare(ahead)
+      expect station == if lead < 0 { behind.station } else { ahead.station }
+      if lead == 0 { ties += 1 }
+      if lead < 0 { overtaken += 1 }
+    }
+  }
+
+  expect ties > 0 and overtaken > 0
+}

@@ -52,8 +52,11 @@ pub fn Arm.plan(self, booth: Booth) -> Booth {
     result.can_follow([next]) == booth.can_follow(@orders + [next])
   }
 
+  claim if @orders.is_empty() { identical(result, booth) }
+
   var planned = copy booth
   for i, station in @orders {
+    invariant if i == 0 { identical(planned, booth) }
     invariant planned.can_follow(@orders[i..])
     invariant every next: Station {
       planned.can_follow(@orders[i..] + [next]) == booth.can_follow(@orders + [next])

@@ -6,7 +6,7 @@ import /site/src/rules/baths { Bath, full_strength, seconds }
 import /site/src/rules/papers { Paper }
 import /site/src/rules/readouts { Reading, next_from_camera, reading_at }
 import /site/src/rules/strip { Station }
-import /site/src/words { job_at, progress_word, safe_span }
+import /site/src/words { job_at, safe_span, timer_word }
 
 pub view Stations() {
   <div class="stations">
@@ -87,8 +87,9 @@ view Next(paper: Paper) {
 view Timer(reading: Reading) {
   <Gauge soak={reading.soak} paper={reading.paper} has_needle={reading.is_in_use}/>
   <span class="time">
-    if reading.progress() is some(progress) {
-      <span>"{seconds(reading.soak.ticks)} s "</span><b>{progress_word(progress)}</b>
+    if reading.is_in_use {
+      <span>"{seconds(reading.soak.ticks)} s "</span>
+      <b>{timer_word(reading.soak, reading.paper)}</b>
     } else {
       {safe_span(reading.soak, reading.paper)}
     }
