@@ -32,7 +32,7 @@ pub fn distance(a: [Pixel], b: [Pixel]) -> Int {
   a.sum(pixel => gap(pixel, b[pixel.y * print_width + pixel.x]))
 }
 
-fn gap(a: Pixel, b: Pixel) -> Int {
+pub fn gap(a: Pixel, b: Pixel) -> Int {
   max((a.red - b.red).abs(), max((a.green - b.green).abs(), (a.blue - b.blue).abs()))
 }
 
@@ -50,17 +50,20 @@ pub fn draw_all(svgs: [Text]) -> List<Bitmap> {
   bitmaps
 }
 
-// Returns the page's HTML as it is once the page has loaded.
-fn open_in_chromium(page: Str) -> Text {
+pub fn chromium_words() -> List<Text> {
   var words: List<Text> = ["chromium", "--headless", "--disable-background-networking"]
 
   // Chromium keeps its sandbox, unless whoever runs the tests has turned that off for stet too.
   if Env.get("STET_NO_BROWSER_SANDBOX") == "1" { words.push("--no-sandbox") }
+  words
+}
 
+// Returns the page's HTML as it is once the page has loaded.
+fn open_in_chromium(page: Str) -> Text {
   io.with_temp_folder(folder => {
     file: Path = "{folder}/prints.html"
     io.save(file, page, durable: false)
-    words += ["--user-data-dir={folder}", "--dump-dom", "{file}"]
+    words = chromium_words() + ["--user-data-dir={folder}", "--dump-dom", "{file}"]
     exec.output(exec.any_command(words), timeout: 2m)
   })
 }

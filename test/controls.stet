@@ -1,0 +1,83 @@
+// Checks the pixels of the gauges and the lit stations, which the advice tells the player to watch.
+import ./pixels/bitmap { Pixel, gap }
+import ./pixels/screen { Area, Colors, Screen, with_screen }
+
+// Two colors have to be this far apart to be told at a glance.
+const distinct = 48
+
+fn main() -> u8 {
+  problems = with_screen(screen => Colors.all.flat_map(colors => check_first_soak(screen, colors)))
+  for problem in problems { Console.print(problem) }
+  if problems.is_empty() { 0 } else { 1 }
+}
+
+// Pearl's strip can be lifted at 5.0 seconds, and at 6.7 that's advised.
+fn check_first_soak(screen: Screen, colors: Colors) -> List<Text> {
+  screen.set_device(colors, 1280, 720)
+  screen.start("Quiet Tuesday", 1)
+  screen.pass(50)
+  for station in ["Camera", "Developer"] { screen.click(station) }
+  screen.pass(66)
+  expect_timer(screen, "developer", "5.0 s Not yet")
+  possible = job_color(screen, screen.areas("#station-developer .job")[0])
+  screen.pass(17)
+  expect_timer(screen, "developer", "6.7 s Ready")
+
+  var problems = ["developer", "rinse", "fixer", "dryer"].flat_map(
+    bath => check_gauge(screen, "#station-{bath}")
+  )
+  if gap(possible, job_color(screen, screen.areas("#station-developer .job")[0])) < distinct {
+    problems.push("\"Lift Pearl\" looks the same once it's advised.")
+  }
+
+  problems.map(problem => "In {colors.name} colors: {problem}")
+}
+
+fn expect_timer(screen: Screen, bath: Str, reading: Str) {
+  shown = screen.texts("#station-{bath} .time")[0]
+  if shown != reading { panic("the {bath} says {shown}, and not {reading}") }
+}
+
+// This is above the label's words.
+fn job_color(screen: Screen, job: Area) -> Pixel {
+  screen.picture(job).at(job.left + 6, job.top + 2)
+}
+
+fn is_green(pixel: Pixel) -> Bool { pixel.green - max(pixel.red, pixel.blue) >= distinct }
+fn is_red(pixel: Pixel) -> Bool { pixel.red - max(pixel.green, pixel.blue) >= distinct }
+
+// The gauge in `place` has a bar, a green, a red and any needle, and no two look alike.
+fn check_gauge(screen: Screen, place: Str) -> List<Text> {
+  box = screen.areas("{place} .gauge")[0]
+  needle = screen.areas("{place} .needle").first().map(area => (area.left + area.right) / 2)
+  picture =
+    screen.picture(Area { ..box, left: box.left - 2, top: box.top - 3, right: box.right + 2 })
+  row = List.filled_by(box.right - box.left, i => picture.at(box.left + i, box.top + 5))
+  green = row.first_where(is_green) else return ["{place} has no green."]
+  red = row.first_where(is_red) else return ["{place} has no red."]
+
+  // This is short of any green, and clear of the needle.
+  x = if needle is some(at) and at < box.left + 8 { box.left + 13 } else { box.left + 3 }
+  var parts: List<(Str, Pixel)> = [
+    ("bar", picture.at(x, box.top + 5)),
+    ("green", green),
+    ("red", red),
+  ]
+  var problems = List<Text>()
+  for (part, color) in parts {
+    if gap(color, picture.at(x, box.top - 3)) < distinct {
+      problems.push("{place}'s {part} looks like the page.")
+    }
+  }
+
+  if needle is some(at) { parts.push(("needle", picture.at(at, box.top + 5))) }
+  for i, (part, color) in parts {
+    for (other, other_color) in parts[..i] {
+      if gap(color, other_color) < distinct {
+        problems.push("{place}'s {part} looks like its {other}.")
+      }
+    }
+  }
+
+  problems
+}
