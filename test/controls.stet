@@ -1,14 +1,69 @@
 // Checks the pixels of the gauges and the lit stations, which the advice tells the player to watch.
 import ./pixels/bitmap { Pixel, gap }
 import ./pixels/screen { Area, Colors, Screen, with_screen }
+import /site/src/rules/baths { Bath }
 
 // Two colors have to be this far apart to be told at a glance.
 const distinct = 48
 
 fn main() -> u8 {
-  problems = with_screen(screen => Colors.all.flat_map(colors => check_first_soak(screen, colors)))
-  for problem in problems { Console.print(problem) }
+  problems = with_screen(
+    screen => check_whole_strip(screen)
+      + Colors.all.flat_map(colors => check_first_soak(screen, colors))
+  )
+  for problem in Set.of(problems) { Console.print(problem) }
   if problems.is_empty() { 0 } else { 1 }
+}
+
+// Runs a check in each kind of colors, in a large window and a small one.
+fn on_each_device<E>(screen: Screen, check: fn() -> List<Text> fails E) -> List<Text> {
+  var problems = List<Text>()
+  for colors in Colors.all {
+    for (width, height) in [(1280, 720), (360, 585)] {
+      screen.set_device(colors, width, height)
+      problems += check().map(problem => "In {colors.name} colors, {width} wide: {problem}")
+    }
+  }
+
+  problems
+}
+
+// Follows the advice from the camera to the close-up, and looks at every step that it lights.
+fn check_whole_strip(screen: Screen) -> List<Text> {
+  screen.start("Quiet Tuesday", 1)
+  var problems = List<Text>()
+  while screen.areas(".album button").is_empty() {
+    if not screen.areas(".advised").is_empty() {
+      problems += on_each_device(screen, () => check_stations(screen))
+      screen.click_on(".advised")
+    }
+
+    screen.pass(10)
+  }
+
+  screen.click("Look at Pearl's strip")
+  for bath in Bath.all {
+    problems += on_each_device(screen, () => check_close_up(screen, bath))
+  }
+
+  problems
+}
+
+fn check_close_up(screen: Screen, bath: Bath) -> List<Text> {
+  line = "dialog li:nth-child({Int(bath) + 1})"
+  screen.scroll_to(line)
+  check_gauge(screen, line)
+}
+
+fn check_stations(screen: Screen) -> List<Text> {
+  var problems = Bath.all.flat_map(bath => check_gauge(screen, "#station-{bath.name}"))
+  advised = job_color(screen, screen.areas(".advised")[0])
+  if screen.areas(".job:not(.advised)")
+      .any(job => gap(job_color(screen, job), advised) < distinct) {
+    problems.push("The advised station looks like another.")
+  }
+
+  problems
 }
 
 // Pearl's strip can be lifted at 5.0 seconds, and at 6.7 that's advised.
@@ -23,9 +78,7 @@ fn check_first_soak(screen: Screen, colors: Colors) -> List<Text> {
   screen.pass(17)
   expect_timer(screen, "developer", "6.7 s Ready")
 
-  var problems = ["developer", "rinse", "fixer", "dryer"].flat_map(
-    bath => check_gauge(screen, "#station-{bath}")
-  )
+  var problems = check_stations(screen)
   if gap(possible, job_color(screen, screen.areas("#station-developer .job")[0])) < distinct {
     problems.push("\"Lift Pearl\" looks the same once it's advised.")
   }

@@ -30,7 +30,7 @@ pub fn with_screen<E>(check: fn(Screen) -> List<Text> fails E) -> List<Text> {
   url = settings.url("URL") else panic("stet test gives a script its port's address")
   io.with_temp_folder(folder => {
     words = chromium_words() + ["--user-data-dir={folder}", "--remote-debugging-port={port}", "about:blank"]
-    :started(chromium) = exec.start(exec.any_command(words), exec.Start { error: :discard, group: :new_group })
+    :started(chromium) = exec.start(exec.any_command(words), exec.Start { error: :discard, group: :new_group, parent_death_signal: :kill })
       else panic("Chromium didn't start")
     devtools = web.Client { site: web.site(url) }
     problems = devtools.with_socket("/devtools/page/{first_tab(devtools)}", socket => {
@@ -102,8 +102,12 @@ pub fn Screen.start(self, title: Str, crowd: Int) {
   @pass(1)
 }
 
-pub fn Screen.click(self, label: Str) {
-  @evaluate("click({json.quote("[aria-label=\"{label}\"]")})")
+pub fn Screen.click(self, label: Str) { @click_on("[aria-label=\"{label}\"]") }
+
+pub fn Screen.click_on(self, selector: Str) { @evaluate("click({json.quote(selector)})") }
+
+pub fn Screen.scroll_to(self, selector: Str) {
+  @evaluate("document.querySelector({json.quote(selector)}).scrollIntoView(\{ block: 'center' })")
 }
 
 pub fn Screen.pass(self, ticks: Int) { @evaluate("pass({ticks})") }
