@@ -90,6 +90,9 @@ The times in the baths are the safe spans when they're fresh.
 - **Small windows.** One that's at least 360 by 585, or 667 by 340, shows the customer and their
   countdown, the arm, the stations, the advice, Stop arm, the takings and Pause without scrolling. The
   sign, the titles and the waiting line may go to make room. A smaller one starts at the controls.
+- **High contrast.** With the browser's colors forced, light or dark, a gauge keeps its own, and gets an
+  edge. The advised station is filled with the highlight color, and others that would take an order are
+  outlined.
 - **What's kept.** The browser remembers your best takings and whether the sound is on. Takings count
   as soon as they're earned, even if you never finish the shift. A reload doesn't resume one. An
   address that ends in `?crowd=7`, or any other whole number of up to 18 digits, always brings the same

@@ -103,6 +103,11 @@ kbd { margin-right: 0.4em; vertical-align: 0.1em }
 .possible { background: #5a3a31; color: var(--cream); font-weight: 600; box-shadow: 0 2px #0008 }
 .advised { background: var(--brass); color: var(--night) }
 
+@media (forced-colors: active) {
+  .possible { outline: 1px solid; outline-offset: -1px }
+  .advised { forced-color-adjust: none; background: Highlight; color: HighlightText; box-shadow: none }
+}
+
 .foot {
   display: flex;
   flex-wrap: wrap;
