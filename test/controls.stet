@@ -1,16 +1,13 @@
 // Checks the pixels of the gauges and the lit stations, which the advice tells the player to watch.
 import ./pixels/bitmap { Pixel, gap }
-import ./pixels/screen { Area, Colors, Screen, with_screen }
+import ./pixels/screen { Area, Colors, Picture, Screen, with_screen }
 import /site/src/rules/baths { Bath }
 
 // Two colors have to be this far apart to be told at a glance.
 const distinct = 48
 
 fn main() -> u8 {
-  problems = with_screen(
-    screen => check_whole_strip(screen)
-      + Colors.all.flat_map(colors => check_first_soak(screen, colors))
-  )
+  problems = with_screen(screen => check_first_soak(screen) + check_whole_strip(screen))
   for problem in Set.of(problems) { Console.print(problem) }
   if problems.is_empty() { 0 } else { 1 }
 }
@@ -28,6 +25,26 @@ fn on_each_device<E>(screen: Screen, check: fn() -> List<Text> fails E) -> List<
   problems
 }
 
+// Pearl's strip can be lifted at 5.0 seconds, and at 6.7 that's advised.
+fn check_first_soak(screen: Screen) -> List<Text> {
+  on_each_device(screen, () => {
+    screen.start("Quiet Tuesday", 1)
+    screen.pass(50)
+    for station in ["Camera", "Developer"] { screen.click(station) }
+    screen.pass(66)
+    expect_timer(screen, :developer, "5.0 s Not yet")
+    job = screen.areas("#station-developer .job")[0]
+    possible = job_color(screen.picture(job), job)
+    screen.pass(17)
+    expect_timer(screen, :developer, "6.7 s Ready")
+    if gap(possible, job_color(screen.picture(job), job)) < distinct {
+      return ["\"Lift Pearl\" looks the same once it's advised."]
+    }
+
+    check_stations(screen)
+  })
+}
+
 // Follows the advice from the camera to the close-up, and looks at every step that it lights.
 fn check_whole_strip(screen: Screen) -> List<Text> {
   screen.start("Quiet Tuesday", 1)
@@ -42,83 +59,56 @@ fn check_whole_strip(screen: Screen) -> List<Text> {
   }
 
   screen.click("Look at Pearl's strip")
-  for bath in Bath.all {
-    problems += on_each_device(screen, () => check_close_up(screen, bath))
-  }
-
-  problems
+  problems + on_each_device(screen, () => check_close_up(screen))
 }
 
-fn check_close_up(screen: Screen, bath: Bath) -> List<Text> {
-  line = "dialog li:nth-child({Int(bath) + 1})"
-  screen.scroll_to(line)
-  check_gauge(screen, line)
+fn expect_timer(screen: Screen, bath: Bath, reading: Str) {
+  shown = screen.texts("#station-{bath.name} .time")[0]
+  if shown != reading { panic("the {bath.name} says {shown}, and not {reading}") }
+}
+
+fn check_close_up(screen: Screen) -> List<Text> {
+  screen.scroll_to("dialog ol")
+  picture = screen.picture(screen.areas("dialog ol")[0])
+  Bath.all.flat_map(bath => check_gauge(screen, picture, "dialog li:nth-child({Int(bath) + 1})"))
 }
 
 fn check_stations(screen: Screen) -> List<Text> {
-  var problems = Bath.all.flat_map(bath => check_gauge(screen, "#station-{bath.name}"))
-  advised = job_color(screen, screen.areas(".advised")[0])
-  if screen.areas(".job:not(.advised)")
-      .any(job => gap(job_color(screen, job), advised) < distinct) {
-    problems.push("The advised station looks like another.")
+  readouts = screen.areas(".readout")
+  picture =
+    screen.picture(Area { ..readouts[0], top: readouts[0].top - 3, right: readouts[5].right })
+  var problems = Bath.all.flat_map(bath => check_gauge(screen, picture, "#station-{bath.name}"))
+  for advised in screen.areas(".advised") {
+    others = screen.areas(".job:not(.advised)")
+    if others.any(job => gap(job_color(picture, job), job_color(picture, advised)) < distinct) {
+      problems.push("The advised station looks like another.")
+    }
   }
 
   problems
 }
 
-// Pearl's strip can be lifted at 5.0 seconds, and at 6.7 that's advised.
-fn check_first_soak(screen: Screen, colors: Colors) -> List<Text> {
-  screen.set_device(colors, 1280, 720)
-  screen.start("Quiet Tuesday", 1)
-  screen.pass(50)
-  for station in ["Camera", "Developer"] { screen.click(station) }
-  screen.pass(66)
-  expect_timer(screen, "developer", "5.0 s Not yet")
-  possible = job_color(screen, screen.areas("#station-developer .job")[0])
-  screen.pass(17)
-  expect_timer(screen, "developer", "6.7 s Ready")
-
-  var problems = check_stations(screen)
-  if gap(possible, job_color(screen, screen.areas("#station-developer .job")[0])) < distinct {
-    problems.push("\"Lift Pearl\" looks the same once it's advised.")
-  }
-
-  problems.map(problem => "In {colors.name} colors: {problem}")
-}
-
-fn expect_timer(screen: Screen, bath: Str, reading: Str) {
-  shown = screen.texts("#station-{bath} .time")[0]
-  if shown != reading { panic("the {bath} says {shown}, and not {reading}") }
-}
-
 // This is above the label's words.
-fn job_color(screen: Screen, job: Area) -> Pixel {
-  screen.picture(job).at(job.left + 6, job.top + 2)
-}
+fn job_color(picture: Picture, job: Area) -> Pixel { picture.at(job.left + 6, job.top + 2) }
 
 fn is_green(pixel: Pixel) -> Bool { pixel.green - max(pixel.red, pixel.blue) >= distinct }
+
 fn is_red(pixel: Pixel) -> Bool { pixel.red - max(pixel.green, pixel.blue) >= distinct }
 
 // The gauge in `place` has a bar, a green, a red and any needle, and no two look alike.
-fn check_gauge(screen: Screen, place: Str) -> List<Text> {
+fn check_gauge(screen: Screen, picture: Picture, place: Str) -> List<Text> {
   box = screen.areas("{place} .gauge")[0]
   needle = screen.areas("{place} .needle").first().map(area => (area.left + area.right) / 2)
-  picture =
-    screen.picture(Area { ..box, left: box.left - 2, top: box.top - 3, right: box.right + 2 })
   row = List.filled_by(box.right - box.left, i => picture.at(box.left + i, box.top + 5))
   green = row.first_where(is_green) else return ["{place} has no green."]
   red = row.first_where(is_red) else return ["{place} has no red."]
 
   // This is short of any green, and clear of the needle.
-  x = if needle is some(at) and at < box.left + 8 { box.left + 13 } else { box.left + 3 }
-  var parts: List<(Str, Pixel)> = [
-    ("bar", picture.at(x, box.top + 5)),
-    ("green", green),
-    ("red", red),
-  ]
+  bar = if needle is some(at) and at < box.left + 8 { row[13] } else { row[3] }
+  var parts: List<(Str, Pixel)> = [("bar", bar), ("green", green), ("red", red)]
   var problems = List<Text>()
   for (part, color) in parts {
-    if gap(color, picture.at(x, box.top - 3)) < distinct {
+    if gap(color, picture.at(bar.x, box.top - 3)) < distinct {
       problems.push("{place}'s {part} looks like the page.")
     }
   }
