@@ -15,6 +15,12 @@ fn advice(tab: BrowserTab) -> Text { tab.texts(css(".coach p"))[0] }
 
 fn timer(tab: BrowserTab, bath: Str) -> Text { tab.texts(css("#station-{bath} .time"))[0] }
 
+// This is in pixels, and is 0 if the rinse's gauge has no green.
+fn green_width(tab: BrowserTab) -> F64 {
+  green = css("#station-rinse .safe")
+  if tab.is_visible(green) { tab.bounding_box(green).width } else { 0.0 }
+}
+
 // Lifts a strip once it has had `time` more, and ends as the clip comes up.
 fn lift_after(tab: BrowserTab, station: Str, time: Duration) {
   wait(time - 400ms)
@@ -36,7 +42,7 @@ test "a strip with no green is done a second before the red" {
     (100ms, "8.1 s Too long!"),
   ] {
     wait(time)
-    expect timer(tab, "rinse") == reading
+    expect timer(tab, "rinse") == reading and green_width(tab) == 0.0
   }
 }
 
@@ -105,6 +111,7 @@ test "a refill that's just in time leaves a green to wait for, so its timer does
   tab = glossy_in_spent_rinse()
   wait(6600ms)
   tab.click("Refill the rinse")
+  expect green_width(tab) >= 3.0
   wait(1300ms)
   expect timer(tab, "rinse") == "7.9 s Not yet"
   expect advice(tab) == "Let it soak. Lift a strip when its needle is in the green."
@@ -126,4 +133,13 @@ test "a strip with no green is warned of while another is soaking" {
   wait(4s)
   expect tab.texts(css(".time"))[..2] == ["4.2 s Not yet", "7.0 s Lift now"]
   expect advice(tab) == "The strip in the rinse is done. Lift it out."
+}
+
+test "a safe span of a single tick has a green that can be seen" {
+  set_time_limit(5m)
+  tab = express_in_weak_rinse()
+  for (width, height) in [(1280, 720), (360, 585)] {
+    tab.resize(width, height)
+    expect green_width(tab) >= 3.0
+  }
 }
