@@ -2,12 +2,15 @@
 import ./pixels/bitmap { Pixel, gap }
 import ./pixels/screen { Area, Colors, Picture, Screen, with_screen }
 import /site/src/rules/baths { Bath }
+import /site/src/rules/strip { Station, following }
 
 // Two colors have to be this far apart to be told at a glance.
 const distinct = 48
 
 fn main() -> u8 {
-  problems = with_screen(screen => check_first_soak(screen) + check_whole_strip(screen))
+  problems = with_screen(
+    screen => check_first_soak(screen) + check_whole_strip(screen) + check_weak_rinse(screen)
+  )
   for problem in Set.of(problems) { Console.print(problem) }
   if problems.is_empty() { 0 } else { 1 }
 }
@@ -62,6 +65,41 @@ fn check_whole_strip(screen: Screen) -> List<Text> {
   problems + on_each_device(screen, () => check_close_up(screen))
 }
 
+// Kofi's Express is safe for one tick in a rinse at 43%, and the strips behind it not at all.
+fn check_weak_rinse(screen: Screen) -> List<Text> {
+  screen.start("New Year's Eve", 16)
+  screen.pass(50)
+  for strip in 1..=4 {
+    send(screen, [:camera, :developer], 50)
+    if strip == 4 { break }
+    for from in Station.all[1..5] { send(screen, [from, following(from)], 28) }
+  }
+
+  send(screen, [:developer, :rinse], 16)
+
+  // The green has to show in a window of any width, and however near the needle comes.
+  var problems = List<Text>()
+  for width in 360..1400 by 37 {
+    screen.set_device(:usual, width, 800)
+    problems += check_stations(screen).map(problem => "At {width} wide: {problem}")
+  }
+
+  for time in [60, 5, 5] {
+    screen.pass(time)
+    problems += on_each_device(screen, () => check_stations(screen))
+  }
+
+  expect_timer(screen, :rinse, "7.0 s Hurry!")
+  send(screen, [:rinse, :fixer], 16)
+  expect_timer(screen, :rinse, "Too weak")
+  problems + on_each_device(screen, () => check_stations(screen))
+}
+
+fn send(screen: Screen, stations: [Station], ticks: Int) {
+  for station in stations { screen.click(station.title) }
+  screen.pass(ticks)
+}
+
 fn expect_timer(screen: Screen, bath: Bath, reading: Str) {
   shown = screen.texts("#station-{bath.name} .time")[0]
   if shown != reading { panic("the {bath.name} says {shown}, and not {reading}") }
@@ -95,18 +133,32 @@ fn is_green(pixel: Pixel) -> Bool { pixel.green - max(pixel.red, pixel.blue) >= 
 
 fn is_red(pixel: Pixel) -> Bool { pixel.red - max(pixel.green, pixel.blue) >= distinct }
 
-// The gauge in `place` has a bar, a green, a red and any needle, and no two look alike.
+// The gauge in `place` has a bar, a red and any needle. Unless it's too weak, it has a green of 3
+// pixels or more, which ends where the red begins. No two of those look alike.
 fn check_gauge(screen: Screen, picture: Picture, place: Str) -> List<Text> {
   box = screen.areas("{place} .gauge")[0]
   needle = screen.areas("{place} .needle").first().map(area => (area.left + area.right) / 2)
   row = List.filled_by(box.right - box.left, i => picture.at(box.left + i, box.top + 5))
-  green = row.first_where(is_green) else return ["{place} has no green."]
   red = row.first_where(is_red) else return ["{place} has no red."]
 
   // This is short of any green, and clear of the needle.
   bar = if needle is some(at) and at < box.left + 8 { row[13] } else { row[3] }
-  var parts: List<(Str, Pixel)> = [("bar", bar), ("green", green), ("red", red)]
+  var parts: List<(Str, Pixel)> = [("bar", bar), ("red", red)]
   var problems = List<Text>()
+  greens = row.filter(is_green)
+  if screen.texts(place)[0].contains("Too weak") {
+    if not greens.is_empty() { problems.push("{place} is too weak, and has a green.") }
+  } else {
+    [.., _, _, green] = greens else return ["{place} has less than 3 pixels of green."]
+    parts.push(("green", green))
+
+    // The needle and its edge are 8 pixels wide.
+    is_under_needle = needle is some(at) and at - 5 <= green.x and red.x <= at + 5
+    if green.x + 1 != red.x and not is_under_needle {
+      problems.push("{place}'s green doesn't end at its red.")
+    }
+  }
+
   for (part, color) in parts {
     if gap(color, picture.at(bar.x, box.top - 3)) < distinct {
       problems.push("{place}'s {part} looks like the page.")
