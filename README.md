@@ -90,6 +90,8 @@ The times in the baths are the safe spans when they're fresh.
 - **Small windows.** One that's at least 360 by 585, or 667 by 340, shows the customer and their
   countdown, the arm, the stations, the advice, Stop arm, the takings and Pause without scrolling. The
   sign, the titles and the waiting line may go to make room. A smaller one starts at the controls.
+- **Gauges.** Every safe span has a green that's at least 3 pixels wide, and ends where the red begins. The
+  needle passes under those last 3 pixels, so it never hides them. A bath with no safe span has no green.
 - **High contrast.** With the browser's colors forced, light or dark, a gauge keeps its own, and gets an
   edge. The advised station is filled with the highlight color, and others that would take an order are
   outlined.

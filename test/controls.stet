@@ -165,7 +165,12 @@ fn check_gauge(screen: Screen, picture: Picture, place: Str) -> List<Text> {
     }
   }
 
-  if needle is some(at) { parts.push(("needle", picture.at(at, box.top + 5))) }
+  if needle is some(at) {
+    // Only its tips show where it passes under the end of the green.
+    y = if -4 <= at - row[row.size * 4 / 5].x <= 0 { box.top - 2 } else { box.top + 5 }
+    parts.push(("needle", picture.at(at, y)))
+  }
+
   for i, (part, color) in parts {
     for (other, other_color) in parts[..i] {
       if gap(color, other_color) < distinct {

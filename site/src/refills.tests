@@ -93,11 +93,11 @@ test "a refill doesn't undo a stay that's too long" {
 test "a refill brings the green forward at once, though the weak seconds still count as weak" {
   set_time_limit(120s)
   tab = strip_in_weak_rinse(2s)
-  expect tab.attribute(css("#station-rinse .safe"), "style") == "left: 48%; width: 32%;"
+  expect tab.attribute(css("#station-rinse .safe"), "style") == "width: 32%;"
   tab.click("Refill the rinse")
 
   // Two seconds at 85% do the work of 1.7, which leaves 2.3 to go.
-  expect tab.attribute(css("#station-rinse .safe"), "style") == "left: 43%; width: 37%;"
+  expect tab.attribute(css("#station-rinse .safe"), "style") == "width: 37%;"
   wait(2200ms)
   expect readout(tab, :rinse) == "100% strength, 4.2 s Not yet" and tab.count(css(".advised")) == 0
   wait(100ms)

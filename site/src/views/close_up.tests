@@ -78,7 +78,7 @@ test "a Sepia's close-up has its own safe spans, and its file has its own tones 
   for button in ["Look at Tariq's strip", "Save"] { tab.click(button) }
   expect tab.texts(css(".figures small"))
     == ["Safe 8.0–14.0 s", "Safe 6.0–12.0 s", "Safe 10.0–19.0 s", "Safe 9.0–18.0 s"]
-  expect tab.attribute(css("dialog li:first-child .safe"), "style") == "left: 45%; width: 35%;"
+  expect tab.attribute(css("dialog li:first-child .safe"), "style") == "width: 35%;"
   expect tab.texts(css(".cause")) == ["Too little developer, so the picture barely came up."]
 
   svg = tab.downloads()[0].text()

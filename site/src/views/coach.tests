@@ -92,23 +92,23 @@ test "no green is promised in a bath that's too weak to have any" {
 
 test "the advice and the gauge say at once whether a refill has come in time" {
   set_time_limit(5m)
-  (delay, timer, green, advice) = each(
+  (delay, timer, green, advice) = each<(Duration, Text, Text?, Text)>(
     (
       5200ms,
       "6.6 s Not yet",
-      "left: 80%; width: 0%;",
+      "width: 0%;",
       "Let it soak. Lift a strip when its needle is in the green.",
     ),
     (
       5300ms,
       "6.7 s Not yet",
-      "left: 80%; width: 0%;",
+      none,
       "It's too late for a perfect strip. Lift it as the rinse's needle nears the red.",
     ),
     (
       0s,
       "1.4 s Not yet",
-      "left: 49%; width: 31%;",
+      "width: 31%;",
       "Let it soak. Lift a strip when its needle is in the green.",
     ),
   )
@@ -116,5 +116,6 @@ test "the advice and the gauge say at once whether a refill has come in time" {
   wait(delay)
   tab.click("Refill the rinse")
   expect tab.texts(css("#station-rinse .time, .coach p")) == [timer, advice]
-  expect tab.attribute(css("#station-rinse .safe"), "style") == green
+  safe = css("#station-rinse .safe")
+  expect (if tab.count(safe) > 0 { tab.attribute(safe, "style") } else { none }) == green
 }

@@ -1,15 +1,21 @@
+/* The green and the red are laid side by side, so that rounding can't leave a gap between them. */
 .gauge {
   --red: #a5392d;
   position: relative;
-  display: block;
+  isolation: isolate;
+  display: flex;
+  justify-content: end;
   width: 100%;
   height: 10px;
   border-radius: 5px;
-  background: linear-gradient(to right, #5b4641 80%, var(--red) 80%);
+  background: #5b4641;
 }
 
-.blank { background: #5b4641 }
-.safe { position: absolute; inset-block: 0; background: var(--ready) }
+.gauge:not(.blank)::after { content: ""; width: 20%; border-radius: 0 5px 5px 0; background: var(--red) }
+.safe { position: relative; min-width: 3px; background: var(--ready) }
+
+/* The needle passes under the end of the green, since it's wide enough to hide a narrow one. */
+.safe::after { content: ""; position: absolute; z-index: 1; inset: 0 0 0 auto; width: 3px; background: inherit }
 
 .needle {
   position: absolute;

@@ -2,15 +2,16 @@
 import /site/src/rules/baths { Soak }
 import /site/src/rules/papers { Paper }
 
-// Every safe span ends this far along its gauge, as a percentage.
+// Every safe span ends this far along its gauge, as a percentage. The red has the rest.
 const span_end = 80
 
 pub view Gauge(soak: Soak, paper: Paper, has_needle: Bool = true) {
   longest = soak.longest(paper)
-  start = min(percent_along(soak.needed(paper), longest), span_end)
 
   <span class="gauge">
-    <span class="safe" style.left="{start}%" style.width="{span_end - start}%"></span>
+    if soak.has_safe_span(paper) {
+      <span class="safe" style.width="{span_end - percent_along(soak.needed(paper), longest)}%"></span>
+    }
     if has_needle {
       <span class="needle" style.left="{percent_along(soak.ticks, longest)}%"></span>
     }

@@ -44,7 +44,7 @@ test "a wet dip costs what its button says and narrows the safe span, until a re
   send(tab, "Rinse", 3s)
   send(tab, "Fixer", 2s)
   expect tab.texts(css("#station-rinse .time")) == ["4.6–8.0 s"]
-  expect tab.attribute(css("#station-rinse .safe"), "style") == "left: 46%; width: 34%;"
+  expect tab.attribute(css("#station-rinse .safe"), "style") == "width: 34%;"
   tab.click("Refill the rinse")
   expect tab.texts(css("#station-rinse .time")) == ["4.0–8.0 s"]
   expect tab.texts(css(".refills")) == ["1 refill left"]
@@ -117,7 +117,7 @@ test "a wet Sepia narrows its own span in the rinse, and then that of the Expres
   tab.click("Developer")
   send(tab, "Rinse", 8900ms)
   expect tab.texts(css(".strength"))[..2] == ["96%", "82%"]
-  expect tab.attribute(css("#station-rinse .safe"), "style") == "left: 49%; width: 31%;"
+  expect tab.attribute(css("#station-rinse .safe"), "style") == "width: 31%;"
   for (time, reading) in [
     (0s, "7.3 s Not yet"),
     (100ms, "7.4 s Ready"),
@@ -172,5 +172,8 @@ test "a station that the last strip has left shows no paper and no span" {
   }
 
   expect Station.all.filter(station => readout(tab, station) != "") == [:fixer, :dryer]
-  expect tab.count(css(".safe")) == 2 and tab.count(css(".needle")) == 1
+  expect tab.count(css(".gauge:not(.blank)")) == 2 and tab.count(css(".needle")) == 1
+
+  // Those two are too weak to have any green.
+  expect tab.texts(css(".strength"))[2..] == ["40%", "40%"] and tab.count(css(".safe")) == 0
 }
