@@ -1,6 +1,6 @@
 // What a shift looks like in windows of different shapes.
 import random
-import test_tabs { BoundingBox, BrowserTab, css, open_tab, wait }
+import test_tabs { BoundingBox, BrowserTab, css, open_tab, role, wait }
 
 import ./playing { first_strip_waiting, rush, send }
 
@@ -159,4 +159,31 @@ test "they stay so with a remark, four refills, a timer and the longest advice" 
   tab.click("Refill the rinse")
   expect tab.has_text(css(".coach p"), "too late")
   expect_tidy_in_any_window(tab)
+}
+
+// The page says that it couldn't save, in plain view and clear of all that has to be seen.
+fn expect_failed_save_told(tab: BrowserTab, width: Int, height: Int) {
+  expect tab.has_text(role(:alert), "ouldn't") and tab.has_text(role(:alert), "save")
+  notice = tab.bounding_box(role(:alert))
+  expect is_inside(notice, BoundingBox { x: 0.0, y: 0.0, width: F64(width), height: F64(height) })
+  parts = tab.bounding_boxes(css(vital_parts.join(", "))).map(without_edges)
+  expect parts.first_where(part => part.overlaps(notice)) is none
+}
+
+test "a failed save hides nothing in a small window, and the clock runs on" {
+  set_time_limit(5m)
+  tab = first_strip_waiting()
+  tab.set_storage_full(true)
+  rush(tab)
+  wait(15s)
+  send(tab, "Camera", 3s)
+  send(tab, "Developer", 1800ms)
+  expect tab.count(css(".foot button")) == 4
+  for (width, height, timer) in [(360, 585, "2.0 s Not yet"), (667, 340, "3.0 s Not yet")] {
+    tab.resize(width, height)
+    expect_failed_save_told(tab, width, height)
+    expect_tidy(tab, width, height)
+    wait(1s)
+    expect tab.texts(css("#station-developer .time")) == [timer]
+  }
 }
