@@ -2,7 +2,7 @@
 import random
 import test_tabs { BoundingBox, BrowserTab, css, open_tab, role, wait }
 
-import ./playing { first_strip_waiting, rush, send }
+import ./playing { develop, first_strip_waiting, rush, send }
 
 with test_tabs
 
@@ -19,7 +19,7 @@ const vital_parts: List<Text> = [
   ".strength, .foot button",
   ".refills",
   ".coach p",
-  ".coach button",
+  ".coach button, [role=alert]",
   ".takings",
   "header button",
   "#paper-camera .next",
@@ -137,12 +137,14 @@ test "they stay so with the longest countdown, which doesn't move the timers" {
   }
 }
 
-test "they stay so with a remark, four refills, a timer and the longest advice" {
+test "they stay so with a remark, four refills, a timer, the longest advice and a failed save" {
   set_time_limit(15m)
 
   // This crowd's first four strips leave the rinse too weak for the fourth.
-  tab = open_tab("/?crowd=3")
+  tab = open_tab("/?crowd=4")
   tab.set_frame_rate(4)
+  is_full = each(false, true)
+  tab.set_storage_full(is_full)
   tab.click("Start New Year's Eve")
   wait(9s)
   for _ in 0..3 { rush(tab) }
@@ -150,24 +152,19 @@ test "they stay so with a remark, four refills, a timer and the longest advice" 
   send(tab, "Developer", 2s)
   for key in ["2", "3"] { tab.press(key) }
   wait(5s)
-  expect tab.count(css(".foot button")) == 4
+  expect tab.count(css(".foot button")) == 4 and tells_of_failed_save(tab) == is_full
   expect tab.has_text(css(".coach p"), "too weak") and tab.count(css(".reaction")) == 1
   expect_tidy_in_any_window(tab)
 
-  // The advice after a late refill is as long. It comes just before the fifth strip drops.
-  wait(4500ms)
+  // The advice after a late refill is as long. It comes just before the strip counts as done.
+  wait(3500ms)
   tab.click("Refill the rinse")
   expect tab.has_text(css(".coach p"), "too late")
   expect_tidy_in_any_window(tab)
 }
 
-// The page says that it couldn't save, in plain view and clear of all that has to be seen.
-fn expect_failed_save_told(tab: BrowserTab, width: Int, height: Int) {
-  expect tab.has_text(role(:alert), "ouldn't") and tab.has_text(role(:alert), "save")
-  notice = tab.bounding_box(role(:alert))
-  expect is_inside(notice, BoundingBox { x: 0.0, y: 0.0, width: F64(width), height: F64(height) })
-  parts = tab.bounding_boxes(css(vital_parts.join(", "))).map(without_edges)
-  expect parts.first_where(part => part.overlaps(notice)) is none
+fn tells_of_failed_save(tab: BrowserTab) -> Bool {
+  ["Couldn't save", "couldn't be saved"].any(words => tab.count(role(:alert), showing: words) == 1)
 }
 
 test "a failed save hides nothing in a small window, and the clock runs on" {
@@ -181,9 +178,48 @@ test "a failed save hides nothing in a small window, and the clock runs on" {
   expect tab.count(css(".foot button")) == 4
   for (width, height, timer) in [(360, 585, "2.0 s Not yet"), (667, 340, "3.0 s Not yet")] {
     tab.resize(width, height)
-    expect_failed_save_told(tab, width, height)
+    expect tells_of_failed_save(tab)
     expect_tidy(tab, width, height)
     wait(1s)
     expect tab.texts(css("#station-developer .time")) == [timer]
   }
+}
+
+type Saved = album | takings | sound
+
+test "whatever fails to save, the shift and its summary say so, and nothing is hidden" {
+  set_time_limit(5m)
+  tab = first_strip_waiting()
+  tab.set_storage_full(true)
+  expect not tells_of_failed_save(tab)
+  match each(Saved.all) {
+    // A rushed strip earns nothing, so only its album is saved.
+    :album => rush(tab)
+    :takings => {
+      develop(tab)
+      tab.set_storage_full(false)
+      rush(tab)
+    }
+    :sound => tab.click("Mute")
+  }
+
+  for (width, height) in [(1280, 720), (667, 340), (360, 585)] {
+    tab.resize(width, height)
+    expect tells_of_failed_save(tab)
+    expect_tidy(tab, width, height)
+  }
+
+  for button in ["Pause", "End the shift now"] { tab.click(button) }
+  expect tells_of_failed_save(tab) and parts_out_of_view(tab, ["[role=alert]"], 360, 585) == []
+}
+
+test "a window that's too small for the whole booth still shows that a save failed" {
+  (width, height) = each((320, 480), (568, 260))
+  tab = open_tab("/")
+  tab.resize(width, height)
+  tab.set_storage_full(true)
+  tab.click("Start Quiet Tuesday")
+  for button in ["Mute", "Pause", "End the shift now", "Work it again"] { tab.click(button) }
+  expect tells_of_failed_save(tab)
+  expect parts_out_of_view(tab, ["[role=alert], .time, .coach p"], width, height) == []
 }
