@@ -29,9 +29,14 @@ pub fn with_screen<E>(check: fn(Screen) -> List<Text> fails E) -> List<Text> {
   port = Env.get("PORT")?.to_int() else panic("stet test gives a script a port")
   url = settings.url("URL") else panic("stet test gives a script its port's address")
   io.with_temp_folder(folder => {
-    words = chromium_words() + ["--user-data-dir={folder}", "--remote-debugging-port={port}", "about:blank"]
-    :started(chromium) = exec.start(exec.any_command(words), exec.Start { error: :discard, group: :new_group, parent_death_signal: :kill })
-      else panic("Chromium didn't start")
+    words = chromium_words()
+      + ["--user-data-dir={folder}", "--remote-debugging-port={port}", "about:blank"]
+    :started(chromium) = exec.start(exec.any_command(words), exec.Start {
+      error: :discard,
+      group: :new_group,
+      parent_death_signal: :kill,
+    }) else panic("Chromium didn't start")
+
     devtools = web.Client { site: web.site(url) }
     problems = devtools.with_socket("/devtools/page/{first_tab(devtools)}", socket => {
       screen = Screen { socket }
@@ -63,7 +68,8 @@ fn first_tab(devtools: web.Client) -> Text {
 fn Screen.call(self, method: Str, params: Str) -> ignorable Text {
   @send(1, method, params)
   loop {
-    :message(:text(text)) = @socket.receive(idle_timeout: 2m) else panic("Chromium didn't answer {method}")
+    :message(:text(text)) =
+      @socket.receive(idle_timeout: 2m) else panic("Chromium didn't answer {method}")
     message = json.parse(text)
     if message.at("id").as_int() == 1 { return message.at("result").json() }
     if message.at("method").as_text() == "Fetch.requestPaused" { @serve(message.at("params")) }
@@ -71,7 +77,9 @@ fn Screen.call(self, method: Str, params: Str) -> ignorable Text {
 }
 
 fn Screen.send(self, id: Int, method: Str, params: Str) {
-  if not @socket.send("\{\"id\": {id}, \"method\": \"{method}\", \"params\": {params}}") { panic("Chromium has gone") }
+  if not @socket.send("\{\"id\": {id}, \"method\": \"{method}\", \"params\": {params}}") {
+    panic("Chromium has gone")
+  }
 }
 
 fn Screen.serve(self, paused: json.Node) {
@@ -82,16 +90,28 @@ fn Screen.serve(self, paused: json.Node) {
     none => ("{site}/index.html", "text/html")
   }
 
-  @send(2, "Fetch.fulfillRequest", json.fill(
-    `{"requestId": ?, "responseCode": 200, "responseHeaders": [{"name": "Content-Type", "value": ?}], "body": ?}`,
-    paused.at("requestId").text(), kind, codec.base64(io.read(file)),
-  ))
+  @send(
+    2,
+    "Fetch.fulfillRequest",
+    json.fill(
+      `{"requestId": ?, "responseCode": 200, "responseHeaders": [{"name": "Content-Type", "value": ?}], "body": ?}`,
+      paused.at("requestId").text(),
+      kind,
+      codec.base64(io.read(file)),
+    ),
+  )
 }
 
 fn Screen.evaluate(self, code: Str) -> ignorable Text {
-  answer = @call("Runtime.evaluate", json.fill(`{"expression": ?, "awaitPromise": true, "returnByValue": true}`, code))
+  answer = @call(
+    "Runtime.evaluate",
+    json.fill(`{"expression": ?, "awaitPromise": true, "returnByValue": true}`, code),
+  )
   outcome = json.parse(answer)
-  if outcome.at("exceptionDetails").value() is not :missing { panic("the page couldn't run {code}") }
+  if outcome.at("exceptionDetails").value() is not :missing {
+    panic("the page couldn't run {code}")
+  }
+
   outcome.at("result").at("value").json()
 }
 
@@ -113,11 +133,18 @@ pub fn Screen.scroll_to(self, selector: Str) {
 pub fn Screen.pass(self, ticks: Int) { @evaluate("pass({ticks})") }
 
 pub fn Screen.set_device(self, colors: Colors, width: Int, height: Int) {
-  @call("Emulation.setEmulatedMedia", json.fill(
-    `{"features": [{"name": "forced-colors", "value": ?}, {"name": "prefers-color-scheme", "value": ?}]}`,
-    colors.forced, colors.scheme,
-  ))
-  @call("Emulation.setDeviceMetricsOverride", json.fill(`{"width": ?, "height": ?, "deviceScaleFactor": 1, "mobile": false}`, width, height))
+  @call(
+    "Emulation.setEmulatedMedia",
+    json.fill(
+      `{"features": [{"name": "forced-colors", "value": ?}, {"name": "prefers-color-scheme", "value": ?}]}`,
+      colors.forced,
+      colors.scheme,
+    ),
+  )
+  @call(
+    "Emulation.setDeviceMetricsOverride",
+    json.fill(`{"width": ?, "height": ?, "deviceScaleFactor": 1, "mobile": false}`, width, height),
+  )
 }
 
 pub fn Screen.texts(self, selector: Str) -> List<Text> {
@@ -133,7 +160,13 @@ pub fn Screen.areas(self, selector: Str) -> List<Area> {
 pub type Picture { area: Area, bytes: List<u8> }
 
 pub fn Screen.picture(self, area: Area) -> Picture {
-  clip = json.fill(`{"clip": {"x": ?, "y": ?, "width": ?, "height": ?, "scale": 1}}`, area.left, area.top, area.right - area.left, area.bottom - area.top)
+  clip = json.fill(
+    `{"clip": {"x": ?, "y": ?, "width": ?, "height": ?, "scale": 1}}`,
+    area.left,
+    area.top,
+    area.right - area.left,
+    area.bottom - area.top,
+  )
   shot = @call("Page.captureScreenshot", clip)
   Picture { area, bytes: json.decode<List<u8>>(@evaluate("pixelsOf({shot}.data)")) }
 }

@@ -10,7 +10,10 @@ pub view Gauge(soak: Soak, paper: Paper, has_needle: Bool = true) {
 
   <span class="gauge">
     if soak.has_safe_span(paper) {
-      <span class="safe" style.width="{span_end - percent_along(soak.needed(paper), longest)}%"></span>
+      <span
+        class="safe"
+        style.width="{span_end - percent_along(soak.needed(paper), longest)}%"
+      ></span>
     }
     if has_needle {
       <span class="needle" style.left="{percent_along(soak.ticks, longest)}%"></span>
