@@ -104,6 +104,8 @@ The times in the baths are the safe spans when they're fresh.
   two tabs, the last to deliver wins. An album that you're looking at stays as it is until you go back.
   One that can't be read counts as none. If the browser won't store it, the page says so and plays on.
   Each strip keeps its paper, and one that was kept before there were papers is Glossy.
+- **A failed save** of the shift's album, the takings or the sound is told by Stop arm, and again in the
+  summary. The notice covers nothing, so it has no Dismiss. It goes once the same thing has been saved.
 
 ## What's proved
 
@@ -224,4 +226,5 @@ safe spans or the prices would change kept albums too, unless it gives them a ne
 
 The page uses Stet's look, icons, dialog, tooltips, shortcuts, extra/zoomable and extra/data_table. It
 leaves out toasts, which would cover the controls during play and can be dismissed, as the notice of a
-hold mustn't be. It leaves out tabs, since both sides of the wall have to be seen at once.
+hold mustn't be. Stet's notice of a failed save covers them too, so the page draws its own. It leaves out
+tabs, since both sides of the wall have to be seen at once.

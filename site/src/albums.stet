@@ -5,9 +5,9 @@ import ./rules/kept { KeptAlbum }
 import ./rules/shift { Rota, Shift }
 
 // Each has its own key, so that one that can't be read takes nothing else with it.
-live tuesday = storage.slot<KeptAlbum?>("album/tuesday", none)
-live fair = storage.slot<KeptAlbum?>("album/fair", none)
-live new_year = storage.slot<KeptAlbum?>("album/new_year", none)
+live tuesday = storage.slot<KeptAlbum?>("album/tuesday", none, shows_notice: false)
+live fair = storage.slot<KeptAlbum?>("album/fair", none, shows_notice: false)
+live new_year = storage.slot<KeptAlbum?>("album/new_year", none, shows_notice: false)
 
 pub fn latest(rota: Rota) -> KeptAlbum? {
   album = try match rota {
@@ -17,6 +17,15 @@ pub fn latest(rota: Rota) -> KeptAlbum? {
   }
 
   if album.rota == rota { album } else { none }
+}
+
+// Whether the latest save of that kind of shift's album failed.
+pub fn has_failed(rota: Rota) -> Bool {
+  match rota {
+    :tuesday => @tuesday.has_failed
+    :fair => @fair.has_failed
+    :new_year => @new_year.has_failed
+  }
 }
 
 // The kept album is replaced whole, so the strips of two tabs are never mixed.

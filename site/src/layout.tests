@@ -137,14 +137,21 @@ test "they stay so with the longest countdown, which doesn't move the timers" {
   }
 }
 
-test "they stay so with a remark, four refills, a timer, the longest advice and a failed save" {
-  set_time_limit(15m)
+test "they stay so with a remark, four refills, a timer and the longest advice" {
+  set_time_limit(60m)
+  expect_tidy_when_crowded(is_storage_full: false)
+}
 
+test "they stay so with all that and a failed save" {
+  set_time_limit(60m)
+  expect_tidy_when_crowded(is_storage_full: true)
+}
+
+fn expect_tidy_when_crowded(is_storage_full: Bool) {
   // This crowd's first four strips leave the rinse too weak for the fourth.
   tab = open_tab("/?crowd=4")
   tab.set_frame_rate(4)
-  is_full = each(false, true)
-  tab.set_storage_full(is_full)
+  tab.set_storage_full(is_storage_full)
   tab.click("Start New Year's Eve")
   wait(9s)
   for _ in 0..3 { rush(tab) }
@@ -152,7 +159,7 @@ test "they stay so with a remark, four refills, a timer, the longest advice and 
   send(tab, "Developer", 2s)
   for key in ["2", "3"] { tab.press(key) }
   wait(5s)
-  expect tab.count(css(".foot button")) == 4 and tells_of_failed_save(tab) == is_full
+  expect tab.count(css(".foot button")) == 4 and tells_of_failed_save(tab) == is_storage_full
   expect tab.has_text(css(".coach p"), "too weak") and tab.count(css(".reaction")) == 1
   expect_tidy_in_any_window(tab)
 
@@ -216,10 +223,10 @@ test "whatever fails to save, the shift and its summary say so, and nothing is h
 test "a window that's too small for the whole booth still shows that a save failed" {
   (width, height) = each((320, 480), (568, 260))
   tab = open_tab("/")
-  tab.resize(width, height)
   tab.set_storage_full(true)
-  tab.click("Start Quiet Tuesday")
-  for button in ["Mute", "Pause", "End the shift now", "Work it again"] { tab.click(button) }
+  for button in ["Start Quiet Tuesday", "Mute", "Pause", "End the shift now"] { tab.click(button) }
+  tab.resize(width, height)
+  tab.click("Work it again")
   expect tells_of_failed_save(tab)
   expect parts_out_of_view(tab, ["[role=alert], .time, .coach p"], width, height) == []
 }

@@ -8,7 +8,8 @@ import ./rules/shift { Rota }
 data Records { best_cents: Map<Text, Size> = Map() }
 Records is Json
 
-live records = storage.slot("records", Records {})
+live records = storage.slot("records", Records {}, shows_notice: false)
+pub live has_failed = @records.has_failed
 
 pub fn best(rota: Rota) -> Int? { @records.value.best_cents.get(rota.name) }
 

@@ -4,8 +4,9 @@ import storage
 
 import ./rules/cues { Cue }
 
-live muting = storage.slot("is_muted", false)
+live muting = storage.slot("is_muted", false, shows_notice: false)
 pub live is_muted = @muting.value
+pub live has_failed = @muting.has_failed
 
 pub fn toggle() {
   @muting.set(not @is_muted)

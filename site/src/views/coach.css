@@ -12,6 +12,7 @@
 
 p { margin: 0; color: var(--cream); line-height: 1.25 }
 .refused { background: #6b1f1a }
+.corner { position: relative; display: flex; gap: 0.8rem; align-items: center }
 
 @media (width < 46rem), (height < 38.75rem) {
   .coach { gap: 0.5rem; min-height: 3.9rem; padding-inline: 0.5rem; font-size: 0.85rem }

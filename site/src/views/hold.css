@@ -1,4 +1,3 @@
-/* It's at the top, since the foot of the window is where a failed save is reported. */
 .hold {
   position: fixed;
   z-index: 1;

@@ -1,5 +1,6 @@
 // The end of a shift, which is shown above its album.
 import ./ledger { Ledger }
+import ./save_notice { SaveNotice }
 import /site/src/game
 import /site/src/records
 import /site/src/rules/look { Grade }
@@ -19,6 +20,7 @@ pub view Summary() {
       if records.best(rota) is some(cents) {
         <p class="best">"Your best on this shift is {dollars(cents)}."</p>
       }
+      <SaveNotice/>
     </div>
     <div class="row">
       <button on.click={game.start(rota)}>"Work it again"</button>
