@@ -98,8 +98,7 @@ fn next_step(shift: Shift) -> Advice {
     shift.plan().strength(bath) < 100
   }
 
-  // Only a strip that's done is to be lifted from a bath, and none that could move on is left
-  // there.
+  // It lifts only a done strip from a bath, and leaves none there that could move on.
   claim if result is :lift(station) and station != :camera {
     any strip in shift.plan().strips { strip.station == station and counts_as_done(strip) }
   }
@@ -121,8 +120,14 @@ fn next_step(shift: Shift) -> Advice {
   if booth.carried() is some(strip) { return advise_carrying(booth, strip) }
 
   movable = booth.strips.filter(strip => is_done(strip) and has_room_after(booth, strip.station))
-  if movable.min_by(ticks_to_spare) is some(strip) { return :lift(strip.station) }
+  if movable.min_by(ticks_to_spare) is some(strip) {
+    prove booth.strips.has(strip)
+    prove booth.stations().has(strip.station)
+    return :lift(strip.station)
+  }
+
   if not booth.resting_at(:camera).is_empty() and has_room_after(booth, :camera) {
+    prove booth.stations().has(:camera)
     return :lift(:camera)
   }
 
@@ -174,7 +179,8 @@ fn warning(booth: Booth) -> Advice? {
 }
 
 fn advise_carrying(booth: Booth, strip: Strip) -> Advice {
-  proved require strip.station != :slot
+  proved require booth.carried() == strip
+  claim if result.station() is some(to) { booth.can_follow([to]) }
 
   // A strip needs longer exactly when it isn't done, and there's time to put it back.
   claim (result is :soak_longer(_)) == (not counts_as_done(strip) and ticks_before_red(strip) >= 8)
