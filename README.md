@@ -14,7 +14,7 @@ It's written in Stet, whose pages are experimental. It has only been tried in Ch
 
     stet run --watch       # serves the page
     stet test              # runs the tests
-    stet test --scripts    # also checks the prints' pixels, with the `chromium` that's on PATH
+    stet test --scripts    # also checks the pixels of prints and gauges, with the `chromium` that's on PATH
     stet prove             # proves the claims
     stet release           # writes the site to site/dist
 
@@ -142,10 +142,12 @@ one bath.
   Any other is accepted exactly when fewer than four are waiting and it can be carried out after them.
   Nothing that happens later can make it impossible. An order or a stop moves nothing by itself.
 - **Advice.** It only asks for an order that the arm will take, and never calls a fresh bath too weak.
-  It never says to wait for an idle arm, or for a customer who isn't coming. Nor should it say to wait
-  for a green that isn't coming, but only part of that is proved: when it says "Let it soak", at least
-  one strip has a green ahead. Nothing proves that it's right to lift, drain or put back a strip when it
-  says so, or that a refill came too late. REVIEWS.md has cases where the advice is wrong.
+  It never says to wait for an idle arm, or for a customer who isn't coming. It says "Let it soak" only
+  when some strip has a green ahead, and so has every soaking strip that isn't done. It says to lift a
+  strip from a bath only when it's done, and with the clip free, leaves none there that could move on.
+  With nothing to move, it warns of any strip with no green, and picks the one that the rule above gives.
+  It never says that a strip needs longer with under 0.8 s left before the red. That a put-back costs
+  just that much is only tested, and so is when it says to drain, to go on or to make room.
 - **The album** has just the delivered strips, oldest first, and they never change again. A shift is
   over exactly when it has them all.
 - **Kept albums.** A shift has an album to keep from its first delivery on, with all its delivered
@@ -185,8 +187,13 @@ one bath.
 - How many points a flaw counts, on every paper, at every strength and for every time up to 26 s. With
   a refill, that's at four strengths, and a refill at every 0.7 s. The stars are tested on examples.
 - That a shift in which only unused baths are refilled plays and pays as it did when no others could be,
-  on nine shifts that were recorded then. When the advice says that a refill came too late is tested on
-  examples.
+  on nine shifts that were recorded then.
+- That a strip that needs longer can be put back and lifted again before the red, in sixty careless
+  shifts. A timer's word is tested on every paper, bath and strength, with a refill at every 0.7 s.
+- What the gauges look like. test/controls.stet plays the built page in Chromium, in the usual colors and
+  in light and dark forced ones, and reads the screen. A gauge's bar, green, red and needle have to differ,
+  and the advised station has to differ from the rest. A green of one tick has to show 3 pixels, in
+  windows of about thirty widths and under the needle. The forced colors are Chromium's emulation.
 - That the clock keeps time at 4, 60 and 144 frames a second, slows down below that, and stops in a
   pause, a close-up or a hidden tab. That it runs exactly while a timer is in sight is tested at random
   scrolls and sizes of window.
@@ -204,7 +211,8 @@ one bath.
 - That a station is lit exactly when it would take an order, and that a shift starts with its timers
   and advice in view, in twenty shapes of window.
 - That the parts of a shift are in view and don't overlap, in over a hundred shapes of window. That's
-  with the browser's usual size of text, and the fonts of the machine that runs the tests.
+  with and without a failed save, in the browser's usual size of text, and with the fonts of the machine
+  that runs the tests.
 - That takings are on record from the moment that they're earned.
 - That each kind of shift keeps its last album, through random shifts and reloads, two tabs, damaged
   text and full storage, and that a kept strip has the close-up and the file that it had in play.

@@ -1,5 +1,9 @@
 # Reviews
 
+Each is of the commit that it names. Since then, the put-back and the green that wasn't drawn have been
+mended, and so have the missing warning, high contrast and the notice of a failed save. The owner has
+left the other points as built.
+
 ## 2027-01-08, of 913c60c
 
 I played the built page in Chromium, with real clicks and keys, and mostly stepped its frames by hand.
