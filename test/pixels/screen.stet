@@ -4,8 +4,9 @@ import codec
 import exec
 import io
 import json { Json }
+import net
 import settings
-import web
+import sockets { Sockets }
 
 import ./bitmap { Pixel, chromium_words }
 
@@ -23,63 +24,58 @@ pub table Colors | forced: Str | scheme: Str {
 // In whole pixels, from the page's top left corner.
 pub data Area { left: Int, top: Int, right: Int, bottom: Int }
 
-pub type Screen { socket: web.Socket }
+// Chromium speaks its DevTools protocol over two streams. `session` names the tab, once there is one.
+pub type Screen { commands: net.ConnId, answers: net.ConnId, session: Text = "" }
 
 pub fn with_screen<E>(check: fn(Screen) -> List<Text> fails E) -> List<Text> {
-  port = Env.get("PORT")?.to_int() else panic("stet test gives a script a port")
-  url = settings.url("URL") else panic("stet test gives a script its port's address")
+  :ok(commands, its_input) = Sockets.pair() else panic("there's no stream to Chromium")
+  :ok(answers, its_output) = Sockets.pair() else panic("there's no stream from Chromium")
   io.with_temp_folder(folder => {
-    words = chromium_words()
-      + ["--user-data-dir={folder}", "--remote-debugging-port={port}", "about:blank"]
-    :started(chromium) = exec.start(exec.any_command(words), exec.Start {
-      error: :discard,
-      group: :new_group,
-      parent_death_signal: :kill,
-    }) else panic("Chromium didn't start")
-
-    devtools = web.Client { site: web.site(url) }
-    problems = devtools.with_socket("/devtools/page/{first_tab(devtools)}", socket => {
-      screen = Screen { socket }
-      screen.call("Page.enable", `{}`)
-      screen.call("Fetch.enable", `{}`)
-      screen.call("Page.addScriptToEvaluateOnNewDocument", json.fill(`{"source": ?}`, driver))
-      check(screen)
-    })
-
+    words = chromium_words() + ["--user-data-dir={folder}", "--remote-debugging-pipe"]
+    options = exec.Start { extra_fds: [its_input.id(), its_output.id()], input_permit: exec.any_input(), group: :new_group, parent_death_signal: :kill }
+    :started(chromium) = exec.start(exec.any_command(words), options) else panic("Chromium didn't start")
+    problems = check(Screen { commands: commands.id(), answers: answers.id() }.open_tab())
     _ = exec.stop(chromium, :term, 5s)
     problems
   })
 }
 
-data Target { id: Text, kind: Text }
-Target is Json { kind as "type" }
-
-fn first_tab(devtools: web.Client) -> Text {
-  for _ in 0..600 {
-    targets = devtools.get_json<List<Target>>("/json/list") catch _ { [] }
-    if targets.first_where(target => target.kind == "page") is some(tab) { return tab.id }
-    _ = Timer.sleep(100ms)
-  }
-
-  panic("Chromium didn't open a tab")
+fn Screen.open_tab(self) -> Screen {
+  target = @call("Target.createTarget", `{"url": "about:blank"}`)
+  attached = @call("Target.attachToTarget", json.fill(`{"targetId": ?, "flatten": true}`, json.parse(target).at("targetId").text()))
+  tab = Screen { ..self, session: json.parse(attached).at("sessionId").text() }
+  tab.call("Page.enable", `{}`)
+  tab.call("Fetch.enable", `{}`)
+  tab.call("Page.addScriptToEvaluateOnNewDocument", json.fill(`{"source": ?}`, driver))
+  tab
 }
 
-// Sends a command of the DevTools protocol, and serves the site until its result comes, as JSON.
+// Sends a command, and serves the site until its result comes, as JSON.
 fn Screen.call(self, method: Str, params: Str) -> ignorable Text {
   @send(1, method, params)
+  var answer: Text? = none
   loop {
-    :message(:text(text)) =
-      @socket.receive(idle_timeout: 2m) else panic("Chromium didn't answer {method}")
-    message = json.parse(text)
-    if message.at("id").as_int() == 1 { return message.at("result").json() }
-    if message.at("method").as_text() == "Fetch.requestPaused" { @serve(message.at("params")) }
+    for text in @receive().split(0) {
+      message = json.parse(text)
+      if message.at("id").as_int() == 1 { answer = message.at("result").json() }
+      if message.at("method").as_text() == "Fetch.requestPaused" { @serve(message.at("params")) }
+    }
+
+    return answer else continue
   }
 }
 
+// Each message ends in a zero byte.
 fn Screen.send(self, id: Int, method: Str, params: Str) {
-  if not @socket.send("\{\"id\": {id}, \"method\": \"{method}\", \"params\": {params}}") {
-    panic("Chromium has gone")
-  }
+  head = "\"id\": {id}, \"sessionId\": \"{@session}\", \"method\": \"{method}\""
+  @commands.add(concat(["\{{head}, \"params\": {params}}", [0]]))
+}
+
+// Returns one whole message or more, without the last one's zero.
+fn Screen.receive(self) -> List<u8> {
+  var bytes = List<u8>()
+  while bytes.last() != 0 { bytes.extend(@answers.next() else panic("Chromium has gone")) }
+  bytes[..bytes.size - 1]
 }
 
 fn Screen.serve(self, paused: json.Node) {
