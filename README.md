@@ -104,8 +104,8 @@ The times in the baths are the safe spans when they're fresh.
   two tabs, the last to deliver wins. An album that you're looking at stays as it is until you go back.
   One that can't be read counts as none. If the browser won't store it, the page says so and plays on.
   Each strip keeps its paper, and one that was kept before there were papers is Glossy.
-- **A failed save** of the shift's album, the takings or the sound is told by Stop arm, and again in the
-  summary. The notice covers nothing, so it has no Dismiss. It goes once the same thing has been saved.
+- **A failed save** of the shift's album, the takings or the sound is reported next to Stop arm, and in
+  the summary. The notice covers nothing, so it has no Dismiss. It goes once the same thing has been saved.
 
 ## What's proved
 

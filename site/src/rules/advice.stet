@@ -233,5 +233,9 @@ fn ticks_to_spare(strip: Strip) -> Int {
 }
 
 fn has_room_after(booth: Booth, station: Station) -> Bool {
+  claim result
+    == (station is :dryer | :slot
+      or every strip in booth.strips { Int(strip.station) != Int(station) + 1 })
+
   not (following(station).bath is some(bath) and booth.is_in_use(bath))
 }
