@@ -70,8 +70,10 @@ The times in the baths are the safe spans when they're fresh.
   flaws and not delivered, for each paper in the shift and in total. A delivered strip loses to waiting
   whatever its tip shrank by, even if it's spoiled, and the rest of its shortfall to flaws. The four are
   never negative, and add up to the possible takings.
-- **Advice.** The line under the controls doesn't look ahead. It gives a perfect Quiet Tuesday only to
-  a player who follows it within a second. A slower one needs luck, and the busy shifts need a plan.
+- **Advice.** The line under the controls doesn't look ahead, so the busy shifts need a plan. On Quiet
+  Tuesday with `?crowd=1`, a player who takes a steady 0.6 s to click each advised station makes four
+  perfect strips, and $4.00. At 0.7 s, one is muddy, and the shift takes $3.48. At 0.8 s, two are, and it
+  takes $2.96.
 - **When a strip is done.** For the advice, that's from the start of its green. One with no green, since
   its bath is too weak or was refilled too late, is done from a second before the red. A strip on the arm
   needs longer if it isn't done and has at least 0.8 s left before the red, which is the least that
@@ -106,6 +108,14 @@ The times in the baths are the safe spans when they're fresh.
   Each strip keeps its paper, and one that was kept before there were papers is Glossy.
 - **A failed save** of the shift's album, the takings or the sound is reported next to Stop arm, and in
   the summary. The notice covers nothing, so it has no Dismiss. It goes once the same thing has been saved.
+
+## Limits
+
+- The advice never suggests a refill.
+- A lift takes at least 0.4 s, so obeying "Lift it out" on a narrower green ends in the red.
+- Zooming with two fingers starts no hold, even if it takes the timers out of sight.
+- Larger text can push Pause out of a small window.
+- The keys go by their character, and not by their place on the keyboard.
 
 ## What's proved
 
