@@ -1,18 +1,11 @@
 import random
 import test_tabs { BrowserTab, css, open_blank_tab, open_tab, wait }
 
-import ./playing { develop, first_strip_waiting }
+import ./playing { develop, end_shift, first_strip_waiting, leave_shift }
+import ./reading { close_up }
 import ./rules/shift { Rota }
 
 with test_tabs
-
-// Opens a strip's close-up, and returns all that it says and the file that it saves.
-fn close_up(tab: BrowserTab, name: Str) -> (List<Text>, Text?) {
-  for button in ["Look at {name}'s strip", "Save"] { tab.click(button) }
-  found = (tab.texts(css("dialog")), tab.downloads().last()?.text())
-  tab.click("Close")
-  found
-}
 
 test "an album outlasts a reload, with its verdicts, pay, close-ups and files" {
   set_time_limit(8m)
@@ -78,17 +71,14 @@ test "however shifts are left, each kind keeps the last album that had a strip i
       0 => tab.reload()
       1 => leave_shift(tab)
       else => {
-        for button in ["Pause", "End the shift now", "Work it again"] { tab.click(button) }
+        end_shift(tab)
+        tab.click("Work it again")
         tab.reload()
       }
     }
 
     for kind in Rota.all { expect kept_album(tab, kind) == latest.get(kind) }
   }
-}
-
-fn leave_shift(tab: BrowserTab) {
-  for button in ["Pause", "End the shift now", "Choose a shift"] { tab.click(button) }
 }
 
 // Starts a shift from the first screen, delivers one strip and comes back.
@@ -159,8 +149,8 @@ test "an album from before there were papers opens as Glossy, whatever its custo
   tab.visit("/?crowd=1")
   tab.click(offer(:fair))
   expect tab.texts(css(".paper, .caption")) == ["Glossy", "Muddy $0.42"]
-  (_, file) = close_up(tab, "Pearl")
-  expect file is some(svg) and svg.contains(`data-fault="muddy"`) and not svg.contains("tones-")
+  svg = close_up(tab, "Pearl").file
+  expect svg.contains(`data-fault="muddy"`) and not svg.contains("tones-")
 }
 
 test "a bleached strip that was kept earlier has lost some of its picture, on any paper" {

@@ -1,6 +1,7 @@
 import test_tabs { css, open_tab, wait }
 
 import ./playing { develop, first_strip_waiting, send }
+import ./reading { advice }
 
 with test_tabs
 
@@ -64,6 +65,7 @@ test "in a window of any shape, each shift starts with its timers and advice in 
         expect 0.0 <= box.y <= F64(height) - box.height
       }
 
+      // The smallest of these windows has Pause out of view.
       tab.press("p")
       tab.click("End the shift now")
     }
@@ -84,7 +86,7 @@ test "two strips soak side by side, and the second can't join the first" {
   expect tab.attribute(css("[data-station=developer] [data-strip]"), "data-strip") == "2"
   expect tab.attribute(css("[data-station=rinse] [data-strip]"), "data-strip") == "1"
   for station in ["Developer", "Rinse"] { send(tab, station, 2s) }
-  expect tab.texts(css(".coach p")) == ["The rinse holds one strip, and it's taken."]
+  expect advice(tab) == "The rinse holds one strip, and it's taken."
   expect tab.attribute(css(".clip [data-strip]"), "data-strip") == "2"
 }
 

@@ -1,12 +1,13 @@
 import test_tabs { BrowserTab, css, open_blank_tab, wait }
 
-import ./playing { first_strip_waiting, send }
+import ./playing { end_shift, first_strip_waiting, leave_shift, send }
+import ./reading { timer }
 
 with test_tabs
 
 // What the developer's timer shows, in tenths of a second.
 fn tenths_developed(tab: BrowserTab) -> Int {
-  (time, _) = tab.texts(css("#station-developer .time"))[0].cut(' ')
+  (time, _) = timer(tab, "Developer").cut(' ')
   time.replace(".", "").to_int() else panic("the developer is empty")
 }
 
@@ -45,10 +46,9 @@ test "the same crowd comes again only if the address has its number" {
 
 test "working a shift again brings the same shift" {
   tab = first_strip_waiting()
-  for button in ["Pause", "End the shift now", "Choose a shift", "Start Saturday Fair"] {
-    tab.click(button)
-  }
-
-  for button in ["Pause", "End the shift now", "Work it again"] { tab.click(button) }
+  leave_shift(tab)
+  tab.click("Start Saturday Fair")
+  end_shift(tab)
+  tab.click("Work it again")
   expect tab.is_visible("Album of Saturday Fair") and tab.count(css(".mount")) == 7
 }

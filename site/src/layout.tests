@@ -2,7 +2,8 @@
 import random
 import test_tabs { BoundingBox, BrowserTab, css, open_tab, role, wait }
 
-import ./playing { develop, first_strip_waiting, rush, send }
+import ./playing { develop, dip_in_developer, end_shift, fetch, first_strip_waiting, rush, send }
+import ./reading { advice, timer }
 
 with test_tabs
 
@@ -155,18 +156,18 @@ fn expect_tidy_when_crowded(is_storage_full: Bool) {
   tab.click("Start New Year's Eve")
   wait(9s)
   for _ in 0..3 { rush(tab) }
-  send(tab, "Camera", 3s)
+  fetch(tab)
   send(tab, "Developer", 2s)
   for key in ["2", "3"] { tab.press(key) }
   wait(5s)
   expect tab.count(css(".foot button")) == 4 and tells_of_failed_save(tab) == is_storage_full
-  expect tab.has_text(css(".coach p"), "too weak") and tab.count(css(".reaction")) == 1
+  expect advice(tab).contains("too weak") and tab.count(css(".reaction")) == 1
   expect_tidy_in_any_window(tab)
 
   // The advice after a late refill is as long. It comes just before the strip counts as done.
   wait(3500ms)
   tab.click("Refill the rinse")
-  expect tab.has_text(css(".coach p"), "too late")
+  expect advice(tab).contains("too late")
   expect_tidy_in_any_window(tab)
 }
 
@@ -180,15 +181,15 @@ test "a failed save hides nothing in a small window, and the clock runs on" {
   tab.set_storage_full(true)
   rush(tab)
   wait(15s)
-  send(tab, "Camera", 3s)
-  send(tab, "Developer", 1800ms)
+  dip_in_developer(tab)
+  wait(1s)
   expect tab.count(css(".foot button")) == 4
-  for (width, height, timer) in [(360, 585, "2.0 s Not yet"), (667, 340, "3.0 s Not yet")] {
+  for (width, height, reading) in [(360, 585, "2.0 s Not yet"), (667, 340, "3.0 s Not yet")] {
     tab.resize(width, height)
     expect tells_of_failed_save(tab)
     expect_tidy(tab, width, height)
     wait(1s)
-    expect tab.texts(css("#station-developer .time")) == [timer]
+    expect timer(tab, "Developer") == reading
   }
 }
 
@@ -216,7 +217,7 @@ test "whatever fails to save, the shift and its summary say so, and nothing is h
     expect_tidy(tab, width, height)
   }
 
-  for button in ["Pause", "End the shift now"] { tab.click(button) }
+  end_shift(tab)
   expect tells_of_failed_save(tab) and parts_out_of_view(tab, ["[role=alert]"], 360, 585) == []
 }
 
@@ -224,7 +225,8 @@ test "a window that's too small for the whole booth still shows that a save fail
   (width, height) = each((320, 480), (568, 260))
   tab = open_tab("/")
   tab.set_storage_full(true)
-  for button in ["Start Quiet Tuesday", "Mute", "Pause", "End the shift now"] { tab.click(button) }
+  for button in ["Start Quiet Tuesday", "Mute"] { tab.click(button) }
+  end_shift(tab)
   tab.resize(width, height)
   tab.click("Work it again")
   expect tells_of_failed_save(tab)

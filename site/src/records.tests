@@ -1,6 +1,6 @@
 import test_tabs { css, open_blank_tab, wait }
 
-import ./playing { develop, first_strip_waiting }
+import ./playing { develop, end_shift, first_strip_waiting }
 
 with test_tabs
 
@@ -36,7 +36,7 @@ test "better takings replace that shift's best, and no other's" {
   tab = first_strip_waiting()
   tab.store(:local, "records", `{"best_cents":{"tuesday":99,"fair":20}}`)
   develop(tab)
-  for button in ["Pause", "End the shift now"] { tab.click(button) }
+  end_shift(tab)
   tab.reload()
   expect tab.texts(css(".best")) == ["Best $1.00 ☆☆☆", "Best $0.20 ☆☆☆", "No takings yet"]
 }

@@ -1,7 +1,8 @@
 import random
 import test_tabs { BrowserTab, css, wait }
 
-import ./playing { develop, first_strip_waiting, rush, send }
+import ./playing { develop, dip_in_developer, first_strip_waiting, rush, send }
+import ./reading { timer }
 
 with test_tabs
 
@@ -10,12 +11,10 @@ fn second_strip_soaking() -> BrowserTab {
   tab = first_strip_waiting()
   tab.resize(1280, 720)
   develop(tab)
-  send(tab, "Camera", 3s)
-  send(tab, "Developer", 2800ms)
+  dip_in_developer(tab)
+  wait(2s)
   tab
 }
-
-fn developer_timer(tab: BrowserTab) -> Text { tab.texts(css("#station-developer .time"))[0] }
 
 fn wheel(tab: BrowserTab, pixels: F64) { tab.scroll_by(css("main"), 0.0, pixels) }
 
@@ -26,13 +25,13 @@ test "a strip doesn't soak on after a close-up that leaves the page on the album
   for button in ["Look at Pearl's strip", "Close"] { tab.click(button) }
   tab.press("2")
   wait(20s)
-  expect developer_timer(tab) == "2.0 s Not yet" and tab.is_visible("The booth is on hold.")
+  expect timer(tab, "Developer") == "2.0 s Not yet" and tab.is_visible("The booth is on hold.")
 
   tab.click("Back to the baths")
   wait(1s)
   expect not tab.is_visible("The booth is on hold.")
   expect tab.attribute(css("[data-station=developer] [data-strip]"), "data-strip") == "2"
-  expect developer_timer(tab) == "3.0 s Not yet"
+  expect timer(tab, "Developer") == "3.0 s Not yet"
 }
 
 test "a timer stands still while the wheel has it out of sight, and goes on once it's back" {
@@ -40,10 +39,10 @@ test "a timer stands still while the wheel has it out of sight, and goes on once
   tab = second_strip_soaking()
   wheel(tab, 2000.0)
   wait(20s)
-  expect developer_timer(tab) == "2.0 s Not yet"
+  expect timer(tab, "Developer") == "2.0 s Not yet"
   wheel(tab, -2000.0)
   wait(1s)
-  expect developer_timer(tab) == "3.0 s Not yet"
+  expect timer(tab, "Developer") == "3.0 s Not yet"
 }
 
 test "a pause that begins on hold, by P or by leaving the tab, outlasts scrolling back" {
@@ -59,10 +58,10 @@ test "a pause that begins on hold, by P or by leaving the tab, outlasts scrollin
 
   tab.scroll_by(css("dialog"), 0.0, -2000.0)
   wait(20s)
-  expect shows_a_timer(tab, 720) and developer_timer(tab) == "2.0 s Not yet"
+  expect shows_a_timer(tab, 720) and timer(tab, "Developer") == "2.0 s Not yet"
   tab.click("Carry on")
   wait(1s)
-  expect developer_timer(tab) == "3.0 s Not yet"
+  expect timer(tab, "Developer") == "3.0 s Not yet"
 }
 
 test "carrying on with the timers out of sight leaves the booth on hold" {
@@ -128,7 +127,7 @@ test "a reading keeps the clock going by itself, though the developer no longer 
   // This leaves the gauges just above the window.
   wheel(tab, tab.bounding_box(css("#station-rinse .time")).y)
   wait(1s)
-  expect tab.texts(css("#station-rinse .time")) == ["3.2 s Not yet"]
+  expect timer(tab, "Rinse") == "3.2 s Not yet"
   expect tab.bounding_box(css("#station-rinse .gauge")).y < -10.0
 }
 

@@ -1,30 +1,19 @@
 // What the page says about a strip whose bath has little green, or none.
 import test_tabs { BrowserTab, css, wait }
 
-import ./playing {
-  dip_wet_in_rinse, express_in_weak_rinse, glossy_in_spent_rinse, rush, send, start_shift,
-}
+import ./playing { dip, dip_wet_in_rinse, express_in_weak_rinse, glossy_in_spent_rinse, lift_after, rush, send, start_shift }
+import ./reading { advice, timer }
 
 with test_tabs
 
 const too_weak = "The rinse is too weak for a perfect strip. Lift it as its needle nears the red."
 const needs_longer = "That strip needs longer in the rinse. You can put it back."
-const drain = "Hold still while it drips, or the drops will weaken the fixer."
-
-fn advice(tab: BrowserTab) -> Text { tab.texts(css(".coach p"))[0] }
-
-fn timer(tab: BrowserTab, bath: Str) -> Text { tab.texts(css("#station-{bath} .time"))[0] }
+const hold_still = "Hold still while it drips, or the drops will weaken the fixer."
 
 // This is in pixels, and is 0 if the rinse's gauge has no green.
 fn green_width(tab: BrowserTab) -> F64 {
   green = css("#station-rinse .safe")
   if tab.is_visible(green) { tab.bounding_box(green).width } else { 0.0 }
-}
-
-// Lifts a strip once it has had `time` more, and ends as the clip comes up.
-fn lift_after(tab: BrowserTab, station: Str, time: Duration) {
-  wait(time - 400ms)
-  send(tab, station, 800ms)
 }
 
 test "a strip with no green is done a second before the red" {
@@ -42,14 +31,14 @@ test "a strip with no green is done a second before the red" {
     (100ms, "8.1 s Too long!"),
   ] {
     wait(time)
-    expect timer(tab, "rinse") == reading and green_width(tab) == 0.0
+    expect timer(tab, "Rinse") == reading and green_width(tab) == 0.0
   }
 }
 
 test "on the arm, it needs longer only if it was lifted before then" {
   set_time_limit(5m)
   (time, at_first, drained) =
-    each((6900ms, needs_longer, needs_longer), (7s, drain, "Now take it to the fixer."))
+    each((6900ms, needs_longer, needs_longer), (7s, hold_still, "Now take it to the fixer."))
   tab = glossy_in_spent_rinse()
   lift_after(tab, "Rinse", time)
   expect advice(tab) == at_first
@@ -61,13 +50,13 @@ test "a strip that's lifted just before the red in two spent baths goes on, and 
   set_time_limit(5m)
   tab = glossy_in_spent_rinse()
   lift_after(tab, "Rinse", 8s)
-  expect advice(tab) == drain
-  send(tab, "Fixer", 800ms)
+  expect advice(tab) == hold_still
+  dip(tab, "Fixer")
   lift_after(tab, "Fixer", 15s)
   expect advice(tab) == "Hold still while it drips, or the drops will weaken the dryer."
   wait(2s)
   expect advice(tab) == "Now take it to the dryer."
-  send(tab, "Dryer", 800ms)
+  dip(tab, "Dryer")
   lift_after(tab, "Dryer", 13400ms)
   send(tab, "Slot", 1s)
   tab.click("Look at Ziggy's strip")
@@ -88,7 +77,7 @@ test "it's the same after a refill that came too late" {
   expect advice(tab)
     == "It's too late for a perfect strip. Lift it as the rinse's needle nears the red."
   wait(300ms)
-  expect timer(tab, "rinse") == "7.0 s Lift now"
+  expect timer(tab, "Rinse") == "7.0 s Lift now"
   expect advice(tab) == "The strip in the rinse is done. Lift it out."
   send(tab, "Rinse", 3s)
   expect advice(tab) == "Now take it to the fixer."
@@ -97,7 +86,7 @@ test "it's the same after a refill that came too late" {
 test "a strip that's short of its green isn't to be put back if that would take it into the red" {
   set_time_limit(5m)
   (time, at_first, drained) =
-    each((6200ms, needs_longer, needs_longer), (6300ms, drain, "Now take it to the fixer."))
+    each((6200ms, needs_longer, needs_longer), (6300ms, hold_still, "Now take it to the fixer."))
   tab = express_in_weak_rinse()
   expect tab.texts(css("#station-rinse :is(.job, .strength)")) == ["Working…", "43%"]
   lift_after(tab, "Rinse", time)
@@ -113,10 +102,10 @@ test "a refill that's just in time leaves a green to wait for, so its timer does
   tab.click("Refill the rinse")
   expect green_width(tab) >= 3.0
   wait(1300ms)
-  expect timer(tab, "rinse") == "7.9 s Not yet"
+  expect timer(tab, "Rinse") == "7.9 s Not yet"
   expect advice(tab) == "Let it soak. Lift a strip when its needle is in the green."
   wait(100ms)
-  expect timer(tab, "rinse") == "8.0 s Hurry!"
+  expect timer(tab, "Rinse") == "8.0 s Hurry!"
 }
 
 test "a strip with no green is warned of while another is soaking" {

@@ -1,6 +1,6 @@
-import test_tabs { BrowserTab, css }
+import test_tabs { BrowserTab, css, wait }
 
-import /site/src/playing { develop, first_strip_waiting, send }
+import /site/src/playing { develop, dip, fetch, first_strip_waiting, send, soak }
 
 test "each print on the page is drawn with its own flaws, filter and gradients" with test_tabs {
   set_time_limit(120s)
@@ -8,13 +8,10 @@ test "each print on the page is drawn with its own flaws, filter and gradients" 
 
   // Both strips are warped, fogged and scorched, but not equally. The second stays in the dryer.
   develop(tab, soaks: [1s, 9s, 1s, 15s])
-  send(tab, "Camera", 3s)
-  for (bath, time) in [("Developer", 1s), ("Rinse", 10s), ("Fixer", 2s)] {
-    send(tab, bath, time + 400ms)
-    send(tab, bath, 2600ms)
-  }
-
-  send(tab, "Dryer", 16s)
+  fetch(tab)
+  for (bath, time) in [("Developer", 1s), ("Rinse", 10s), ("Fixer", 2s)] { soak(tab, bath, time) }
+  dip(tab, "Dryer")
+  wait(15200ms)
   expect_own_look(tab, "[data-strip='1']", swell: "9.75", fog: "0.91")
   expect_own_look(tab, "[data-strip='2']", swell: "12", fog: "0.8125")
 

@@ -1,22 +1,23 @@
-import test_tabs { BrowserTab, becomes_true, css, wait }
+import test_tabs { becomes_true, css, wait }
 
-import /site/src/playing { develop, first_strip_waiting, send }
+import /site/src/playing { develop, first_strip_waiting, glossy_in_spent_rinse, send }
+import /site/src/reading { advice, timer }
 
 with test_tabs
 
 test "the advice is in words, and its station is lit" {
   tab = first_strip_waiting()
-  expect tab.texts(css(".coach p")) == ["A strip is waiting. Lift it from the camera."]
+  expect advice(tab) == "A strip is waiting. Lift it from the camera."
   expect tab.texts(css(".advised")) == ["Lift Pearl"]
   send(tab, "Camera", 1s)
-  expect tab.texts(css(".coach p")) == ["Now take it to the developer."]
+  expect advice(tab) == "Now take it to the developer."
   expect tab.texts(css(".advised")) == ["Dip Pearl"]
 }
 
 test "a refusal is explained until it fades or a good order is given" {
   tab = first_strip_waiting()
   tab.click("Fixer")
-  expect tab.texts(css(".coach p")) == ["There's nothing to lift from the fixer."]
+  expect advice(tab) == "There's nothing to lift from the fixer."
   tab.click("Camera")
   expect tab.count(css(".refused")) == 0
   tab.click("Rinse")
@@ -51,7 +52,7 @@ test "putting a strip back is advised only once a click would do it" {
   send(tab, "Camera", 1s)
   send(tab, "Developer", 2s)
   tab.click("Developer")
-  expect becomes_true(2s, () => tab.has_text(css(".coach p"), "You can put it back."))
+  expect becomes_true(2s, () => advice(tab).contains("You can put it back."))
   send(tab, "Developer", 2s)
   expect tab.count(css("[data-station=developer] [data-strip]")) == 1
 }
@@ -61,61 +62,44 @@ test "no strip is promised after the last one" {
   tab = first_strip_waiting()
   wait(30s)
   for _ in 0..4 { develop(tab, soaks: [1s, 1s, 1s, 1s]) }
-  expect tab.texts(css(".coach p")) == ["That's the last strip of the shift."]
-}
-
-// The last strip of the shift has had 1.4 seconds in a rinse at 40%.
-fn strip_in_spent_rinse() -> BrowserTab {
-  tab = first_strip_waiting()
-  wait(90s)
-
-  // Each strip goes into the rinse dripping wet, and the fourth is left there.
-  for number in 1..=4 {
-    send(tab, "Camera", 3s)
-    send(tab, "Developer", 2s)
-    tab.click("Developer")
-    send(tab, "Rinse", 3s)
-    if number == 4 { break }
-    for station in ["Rinse", "Fixer", "Fixer", "Dryer", "Dryer", "Slot"] { send(tab, station, 2s) }
-  }
-
-  tab
+  expect advice(tab) == "That's the last strip of the shift."
 }
 
 test "no green is promised in a bath that's too weak to have any" {
   set_time_limit(120s)
-  tab = strip_in_spent_rinse()
+  tab = glossy_in_spent_rinse()
+  wait(1400ms)
   expect tab.texts(css("#station-rinse .strength")) == ["40%"]
-  expect tab.texts(css(".coach p"))
-    == ["The rinse is too weak for a perfect strip. Lift it as its needle nears the red."]
+  expect advice(tab)
+    == "The rinse is too weak for a perfect strip. Lift it as its needle nears the red."
 }
 
 test "the advice and the gauge say at once whether a refill has come in time" {
   set_time_limit(5m)
-  (delay, timer, green, advice) = each<(Duration, Text, Text?, Text)>(
+  (time, reading, green, line) = each<(Duration, Text, Text?, Text)>(
     (
-      5200ms,
+      6600ms,
       "6.6 s Not yet",
       "width: 0%;",
       "Let it soak. Lift a strip when its needle is in the green.",
     ),
     (
-      5300ms,
+      6700ms,
       "6.7 s Not yet",
       none,
       "It's too late for a perfect strip. Lift it as the rinse's needle nears the red.",
     ),
     (
-      0s,
+      1400ms,
       "1.4 s Not yet",
       "width: 31%;",
       "Let it soak. Lift a strip when its needle is in the green.",
     ),
   )
-  tab = strip_in_spent_rinse()
-  wait(delay)
+  tab = glossy_in_spent_rinse()
+  wait(time)
   tab.click("Refill the rinse")
-  expect tab.texts(css("#station-rinse .time, .coach p")) == [timer, advice]
+  expect timer(tab, "Rinse") == reading and advice(tab) == line
   safe = css("#station-rinse .safe")
   expect (if tab.count(safe) > 0 { tab.attribute(safe, "style") } else { none }) == green
 }

@@ -1,6 +1,6 @@
 import test_tabs { css, wait }
 
-import /site/src/playing { first_strip_waiting, send }
+import /site/src/playing { dip_in_developer, first_strip_waiting, lift, send }
 
 with test_tabs
 
@@ -18,8 +18,8 @@ test "the arm is drawn taking a strip from the camera to the developer" {
 
 test "a picture comes up in the developer, and then turns muddy" {
   tab = first_strip_waiting()
-  send(tab, "Camera", 1s)
-  send(tab, "Developer", 3800ms)
+  dip_in_developer(tab)
+  wait(3s)
   expect tab.attribute(css("[data-strip] [data-fault=pale]"), "opacity") == "0.625"
   wait(3s)
   expect tab.count(css("[data-strip] [data-fault]")) == 0
@@ -31,7 +31,7 @@ test "five drops hang from a lifted strip, and fall one by one" {
   tab = first_strip_waiting()
   send(tab, "Camera", 1s)
   send(tab, "Developer", 2s)
-  send(tab, "Developer", 800ms)
+  lift(tab, "Developer")
   for drops in reverse 0..=5 {
     expect tab.count(css(".drop")) == drops
     wait(300ms)
@@ -56,11 +56,11 @@ test "each strip has its own paper's mark and drops, whatever else is in the boo
   tab = first_strip_waiting(crowd: 6, rota: :fair)
   wait(22s)
   for station in ["Camera", "Developer"] { send(tab, station, 2s) }
-  send(tab, "Developer", 800ms)
+  lift(tab, "Developer")
   expect tab.texts(css(".clip .tag text")) == ["S"] and tab.count(css(".drop")) == 6
   for station in ["Rinse", "Camera", "Developer"] { send(tab, station, 2s) }
   expect tab.texts(css("[data-bath=developer] text")) == ["E"]
-  send(tab, "Developer", 800ms)
+  lift(tab, "Developer")
   expect tab.texts(css(".clip .tag text")) == ["E"] and tab.count(css(".drop")) == 3
   expect tab.texts(css("[data-bath=rinse] text")) == ["S"]
 }

@@ -1,24 +1,12 @@
 import test_tabs { BrowserTab, css }
 
-import /site/src/playing { develop, first_strip_waiting, send }
+import /site/src/playing { deliver, develop, dip, end_shift, fetch, first_strip_waiting, lift_after, send, soak }
+import /site/src/reading { close_up }
 
 with test_tabs
 
 fn rows(tab: BrowserTab) -> List<Text> {
   tab.texts(css(".ledger :is(th, td)")).chunks(5).map(cells => cells.join(" | "))
-}
-
-// All that each strip's close-up says, and the file that it saves.
-fn close_ups(tab: BrowserTab) -> List<Text> {
-  var found = List<Text>()
-  for number in 1..=tab.count(css(".album button")) {
-    tab.click(css(".album li:nth-child({number}) button"))
-    tab.click("Save")
-    found += tab.texts(css("dialog")) + [tab.downloads().last()?.text() else panic("it was saved")]
-    tab.click("Close")
-  }
-
-  found
 }
 
 test "the summary says where each paper's money went, and the album keeps the papers" {
@@ -28,27 +16,31 @@ test "the summary says where each paper's money went, and the album keeps the pa
   tab = first_strip_waiting(crowd: 23, rota: :fair)
   develop(tab, soaks: [11s, 6s, 10s, 9s])
 
-  send(tab, "Camera", 3s)
+  fetch(tab)
   for (bath, time) in [("Developer", 8500ms), ("Rinse", 6s), ("Fixer", 10s)] {
-    send(tab, bath, time + 400ms)
-    send(tab, bath, 2600ms)
+    soak(tab, bath, time)
   }
 
-  for (station, time) in [("Dryer", 10800ms), ("Dryer", 800ms), ("Slot", 800ms)] {
-    send(tab, station, time)
-  }
+  dip(tab, "Dryer")
+  lift_after(tab, "Dryer", 10400ms)
+  dip(tab, "Slot")
 
-  send(tab, "Camera", 2800ms)
+  // The third has the shortest soak that there can be in each bath, and no draining.
+  send(tab, "Camera", 3200ms)
   for bath in ["Developer", "Rinse", "Fixer", "Dryer"] {
-    send(tab, bath, 1600ms)
-    send(tab, bath, 400ms)
+    dip(tab, bath)
+    lift_after(tab, bath, 800ms)
   }
 
-  send(tab, "Slot", 2s)
-  for button in ["Pause", "End the shift now"] { tab.click(button) }
+  deliver(tab)
+  end_shift(tab)
 
-  in_play = close_ups(tab)
-  for i, waited in ["51.9", "80.0", "70.0"] { expect in_play[2 * i].contains("Waited {waited} s") }
+  names = ["Rufus", "Imelda", "Kofi"]
+  in_play = names.map(name => close_up(tab, name))
+  for i, waited in ["51.9", "80.0", "70.0"] {
+    expect in_play[i].words.contains("Waited {waited} s")
+  }
+
   expect tab.texts(css(".summary h2")) == ["You took $1.52 of a possible $7.00"]
   expect rows(tab) == [
     "Paper | Taken | Lost to waiting | Lost to flaws | Not delivered",
@@ -62,13 +54,13 @@ test "the summary says where each paper's money went, and the album keeps the pa
   tab.click("See the album")
   expect tab.texts(css(".paper, .caption"))
     == ["Express", "Muddy $0.37", "Sepia", "Perfect $1.15", "Glossy", "Fogged $0.00"]
-  expect close_ups(tab) == in_play
+  expect names.map(name => close_up(tab, name)) == in_play
 }
 
 test "the summary lists only the papers of its shift, and fits a phone" {
   tab = first_strip_waiting()
   tab.resize(360, 585)
-  for button in ["Pause", "End the shift now"] { tab.click(button) }
+  end_shift(tab)
   expect rows(tab)[1..]
     == ["Glossy | $0.00 | $0.00 | $0.00 | $4.00", "Total | $0.00 | $0.00 | $0.00 | $4.00"]
   expect not tab.overflows_horizontally(css("html, .ledger, .ledger > *"))

@@ -1,7 +1,8 @@
 import random
-import test_tabs { BrowserTab, css, wait }
+import test_tabs { css, wait }
 
-import /site/src/playing { first_strip_waiting, rush, send, start_shift }
+import /site/src/playing { dip, dip_in_developer, drain, first_strip_waiting, lift, lift_after, rush, send, start_shift }
+import /site/src/reading { readout, timer }
 
 with test_tabs
 
@@ -17,8 +18,7 @@ test "each station says what a click on it would do" {
 test "a bath's timer and needle follow its strip through the safe span" {
   tab = first_strip_waiting()
   expect tab.texts(css(".time")) == ["6.0–10.0 s", "4.0–8.0 s", "8.0–15.0 s", "7.0–14.0 s"]
-  send(tab, "Camera", 1s)
-  send(tab, "Developer", 800ms)
+  dip_in_developer(tab)
   for (time, reading, needle) in [
     (5900ms, "5.9 s Not yet", 47),
     (100ms, "6.0 s Ready", 48),
@@ -27,7 +27,7 @@ test "a bath's timer and needle follow its strip through the safe span" {
     (9s, "19.1 s Too long!", 100),
   ] {
     wait(time)
-    expect tab.texts(css("#station-developer .time")) == [reading]
+    expect timer(tab, "Developer") == reading
     expect tab.attribute(css(".needle"), "style") == "left: {needle}%;"
   }
 }
@@ -36,17 +36,18 @@ test "a wet dip costs what its button says and narrows the safe span, until a re
   tab = first_strip_waiting()
   send(tab, "Camera", 1s)
   send(tab, "Developer", 2s)
-  send(tab, "Developer", 1100ms)
+  lift(tab, "Developer")
+  wait(300ms)
   expect tab.texts(css("#station-rinse .job")) == ["Dip wet, −12%"]
   send(tab, "Rinse", 2s)
   expect tab.texts(css(".strength")) == ["98%", "88%", "100% strength", "100% heat"]
   expect not tab.is_disabled("Refill the rinse")
   send(tab, "Rinse", 3s)
   send(tab, "Fixer", 2s)
-  expect tab.texts(css("#station-rinse .time")) == ["4.6–8.0 s"]
+  expect timer(tab, "Rinse") == "4.6–8.0 s"
   expect tab.attribute(css("#station-rinse .safe"), "style") == "width: 34%;"
   tab.click("Refill the rinse")
-  expect tab.texts(css("#station-rinse .time")) == ["4.0–8.0 s"]
+  expect timer(tab, "Rinse") == "4.0–8.0 s"
   expect tab.texts(css(".refills")) == ["1 refill left"]
 }
 
@@ -81,11 +82,6 @@ test "however busy the arm is, a station is lit exactly when it would take an or
   }
 }
 
-// The paper that a station says is next, and its span or its timer.
-fn readout(tab: BrowserTab, station: Station) -> Text {
-  tab.texts(css("#station-{station.name} :is(.next, .time)")).join(", ")
-}
-
 // Crowd 6's Fair begins Sepia, Express, Glossy.
 test "an unused bath shows the next paper's span, and a lifted strip's timer stands still" {
   set_time_limit(120s)
@@ -93,29 +89,31 @@ test "an unused bath shows the next paper's span, and a lifted strip's timer sta
   expect tab.texts(css(".next b")) == ["Sepia", "Sepia", "Sepia", "Sepia", "Sepia"]
   expect tab.texts(css(".time")) == ["8.0–14.0 s", "6.0–12.0 s", "10.0–19.0 s", "9.0–18.0 s"]
   wait(5150ms)
-  send(tab, "Camera", 1s)
-  send(tab, "Developer", 5400ms)
-  send(tab, "Developer", 3400ms)
-  expect tab.count(css(".clip [data-strip]")) == 1 and readout(tab, :developer) == "5.0 s Not yet"
+  dip_in_developer(tab)
+  lift_after(tab, "Developer", 5s)
+  wait(2600ms)
+  expect tab.count(css(".clip [data-strip]")) == 1
+  expect readout(tab, "Developer") == "100% strength, 5.0 s Not yet"
   expect tab.attribute(css(".needle"), "style") == "left: 28%;"
 
   send(tab, "Developer", 4s)
-  send(tab, "Developer", 2600ms)
-  expect readout(tab, :developer) == "9.0 s Ready"
+  lift(tab, "Developer")
+  drain()
+  expect readout(tab, "Developer") == "100% strength, 9.0 s Ready"
   send(tab, "Rinse", 1s)
   expect tab.texts(css(".strength"))[..2] == ["96%", "100% strength"]
-  expect readout(tab, :developer) == "Next Express, 4.2–8.0 s"
+  expect readout(tab, "Developer") == "96%, Next Express, 4.2–8.0 s"
   expect tab.count(css("#station-developer .needle")) == 0
-  expect readout(tab, :fixer) == "Next Sepia, 10.0–19.0 s"
+  expect readout(tab, "Fixer") == "100% strength, Next Sepia, 10.0–19.0 s"
 }
 
 test "a wet Sepia narrows its own span in the rinse, and then that of the Express behind it" {
   set_time_limit(120s)
   tab = first_strip_waiting(crowd: 6, rota: :fair)
-  send(tab, "Camera", 1s)
-  send(tab, "Developer", 9s)
-  tab.click("Developer")
-  send(tab, "Rinse", 8900ms)
+  dip_in_developer(tab)
+  lift_after(tab, "Developer", 8600ms)
+  dip(tab, "Rinse")
+  wait(7300ms)
   expect tab.texts(css(".strength"))[..2] == ["96%", "82%"]
   expect tab.attribute(css("#station-rinse .safe"), "style") == "width: 31%;"
   for (time, reading) in [
@@ -125,24 +123,24 @@ test "a wet Sepia narrows its own span in the rinse, and then that of the Expres
     (100ms, "12.1 s Too long!"),
   ] {
     wait(time)
-    expect readout(tab, :rinse) == reading
+    expect readout(tab, "Rinse") == "82%, {reading}"
   }
 
   for station in ["Rinse", "Fixer"] { send(tab, station, 2s) }
-  expect readout(tab, :rinse) == "Next Express, 3.7–7.0 s"
+  expect readout(tab, "Rinse") == "82%, Next Express, 3.7–7.0 s"
 }
 
 test "the camera names the oldest strip that it has, or else the sitter's" {
   set_time_limit(120s)
   tab = first_strip_waiting(crowd: 6, rota: :fair)
-  expect readout(tab, :camera) == "Next Sepia"
+  expect readout(tab, "Camera") == "Next Sepia"
   send(tab, "Camera", 1s)
-  expect readout(tab, :camera) == "Next Express"
-  expect readout(tab, :developer) == "Next Sepia, 8.0–14.0 s"
+  expect readout(tab, "Camera") == "Next Express"
+  expect readout(tab, "Developer") == "100% strength, Next Sepia, 8.0–14.0 s"
   wait(22s)
-  expect readout(tab, :camera) == "Next Express"
+  expect readout(tab, "Camera") == "Next Express"
   send(tab, "Camera", 1s)
-  expect readout(tab, :camera) == "Next Sepia"
+  expect readout(tab, "Camera") == "Next Sepia"
 }
 
 test "a rinse at 46% has a span for Express, and is too weak for the others" {
@@ -158,7 +156,7 @@ test "a rinse at 46% has a span for Express, and is too weak for the others" {
   tab.set_frame_rate(4)
   wait(10s)
   for _ in 0..4 { rush(tab) }
-  expect tab.texts(css("#station-rinse .strength")) == ["46%"] and readout(tab, :rinse) == shown
+  expect readout(tab, "Rinse") == "46%, {shown}"
 }
 
 test "a station that the last strip has left shows no paper and no span" {
@@ -171,9 +169,10 @@ test "a station that the last strip has left shows no paper and no span" {
     send(tab, station, 3s)
   }
 
-  expect Station.all.filter(station => readout(tab, station) != "") == [:fixer, :dryer]
+  expect Station.all.map(station => readout(tab, station.title))
+    == ["", "77%", "40%", "40%, 2.2 s Not yet", "40%, Next Glossy, Too weak", ""]
   expect tab.count(css(".gauge:not(.blank)")) == 2 and tab.count(css(".needle")) == 1
 
-  // Those two are too weak to have any green.
-  expect tab.texts(css(".strength"))[2..] == ["40%", "40%"] and tab.count(css(".safe")) == 0
+  // The last two baths are too weak to have any green.
+  expect tab.count(css(".safe")) == 0
 }
