@@ -37,43 +37,6 @@ test "a whole shift ends in a summary, and the next one starts afresh" {
   expect tab.texts(css("#station-developer .strength")) == ["100% strength"]
 }
 
-test "the first screen and the busiest shift fit the window" {
-  tab = open_tab("/")
-  tab.resize(each(360, 970), 800)
-  expect not tab.overflows_horizontally(css("html"))
-  tab.click("Start New Year's Eve")
-  for part in ["html", ".booth", ".queue"] { expect not tab.overflows_horizontally(css(part)) }
-}
-
-test "the timers can be seen when a shift starts in half of a laptop's screen" {
-  tab = open_tab("/")
-  tab.resize(940, 700)
-  tab.click("Start Quiet Tuesday")
-  expect tab.bounding_box(css("#station-developer .time")).y < 680.0
-}
-
-test "in a window of any shape, each shift starts with its timers and advice in view" {
-  set_time_limit(5m)
-  tab = open_tab("/")
-  width = each(360, 667, 844, 950, 1280)
-  for height in [340, 585, 700, 940] {
-    tab.resize(width, height)
-    for start in ["Start New Year's Eve", "Work it again"] {
-      tab.click(start)
-      for part in ["#readout-developer", ".coach p"] {
-        box = tab.bounding_box(css(part))
-        expect 0.0 <= box.y <= F64(height) - box.height
-      }
-
-      // The smallest of these windows has Pause out of view.
-      tab.press("p")
-      tab.click("End the shift now")
-    }
-
-    tab.click("Choose a shift")
-  }
-}
-
 test "two strips soak side by side, and the second can't join the first" {
   set_time_limit(120s)
   tab = first_strip_waiting()

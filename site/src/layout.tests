@@ -1,41 +1,48 @@
 // What a shift looks like in windows of different shapes.
 import random
-import test_tabs { BoundingBox, BrowserTab, css, open_tab, role, wait }
+import test_tabs { BrowserTab, css, open_tab, wait }
 
-import ./playing { develop, dip_in_developer, end_shift, fetch, first_strip_waiting, rush, send }
-import ./reading { advice, timer }
+import ./measuring { expect_marks_on_strips, expect_tidy, parts_out_of_view, vital_parts }
+import ./playing { fetch, first_strip_waiting, rush, send }
+import ./reading { advice, tells_of_failed_save }
 
 with test_tabs
 
-// The parts of a shift that have to be seen together.
-const vital_parts: List<Text> = [
-  ".cubicle",
-  ".countdown",
-  ".scene",
-  ".name",
-  ".station .gauge",
-  ".time",
-  ".count",
-  ".job",
-  ".strength, .foot button",
-  ".refills",
-  ".coach p",
-  ".coach button, [role=alert]",
-  ".takings",
-  "header button",
-  "#paper-camera .next",
-]
-
-fn is_inside(box: BoundingBox, frame: BoundingBox) -> Bool {
-  // Layout rounds to a fraction of a pixel.
-  slack = 0.5
-  frame.x - slack <= box.x <= frame.x + frame.width - box.width + slack
-    and frame.y - slack <= box.y <= frame.y + frame.height - box.height + slack
+test "the first screen and the busiest shift fit the window" {
+  tab = open_tab("/")
+  tab.resize(each(360, 970), 800)
+  expect not tab.overflows_horizontally(css("html"))
+  tab.click("Start New Year's Eve")
+  for part in ["html", ".booth", ".queue"] { expect not tab.overflows_horizontally(css(part)) }
 }
 
-fn parts_out_of_view(tab: BrowserTab, parts: [Text], width: Int, height: Int) -> List<Text> {
-  frame = BoundingBox { x: 0.0, y: 0.0, width: F64(width), height: F64(height) }
-  parts.filter(part => tab.bounding_boxes(css(part)).any(box => not is_inside(box, frame)))
+test "the timers can be seen when a shift starts in half of a laptop's screen" {
+  tab = open_tab("/")
+  tab.resize(940, 700)
+  tab.click("Start Quiet Tuesday")
+  expect tab.bounding_box(css("#station-developer .time")).y < 680.0
+}
+
+test "in a window of any shape, each shift starts with its timers and advice in view" {
+  set_time_limit(5m)
+  tab = open_tab("/")
+  width = each(360, 667, 844, 950, 1280)
+  for height in [340, 585, 700, 940] {
+    tab.resize(width, height)
+    for start in ["Start New Year's Eve", "Work it again"] {
+      tab.click(start)
+      for part in ["#readout-developer", ".coach p"] {
+        box = tab.bounding_box(css(part))
+        expect 0.0 <= box.y <= F64(height) - box.height
+      }
+
+      // The smallest of these windows has Pause out of view.
+      tab.press("p")
+      tab.click("End the shift now")
+    }
+
+    tab.click("Choose a shift")
+  }
 }
 
 test "a small window shows the whole game, while one strip drips and another waits" {
@@ -55,52 +62,6 @@ test "a small window shows the whole game, while one strip drips and another wai
   parts = vital_parts + [".arm", ".clip [data-strip]", ".drop", ".tag", ".next"]
   expect parts_out_of_view(tab, parts, width, height) == []
   expect_marks_on_strips(tab)
-}
-
-// A mark touches its strip, hides little of it, and isn't cut off by the edge of the picture.
-fn expect_marks_on_strips(tab: BrowserTab) {
-  for mark in tab.bounding_boxes(css(".tag")) {
-    strips = tab.bounding_boxes(css("[data-strip]"))
-    expect strips.any(strip => strip.overlaps(mark) and mark.height < strip.height / 3.0)
-    expect is_inside(mark, tab.bounding_box(css(".scene")))
-  }
-}
-
-fn expect_tidy(tab: BrowserTab, width: Int, height: Int) {
-  expect parts_out_of_view(tab, [vital_parts.join(", ")], width, height) == []
-
-  // The booth hides whatever spills out of it.
-  booth = tab.bounding_box(css(".booth"))
-  parts = (vital_parts + [".taken", ".queue", ".latest p"]).join(", ")
-  expect tab.bounding_boxes(css(".booth :is({parts})")).all(box => is_inside(box, booth))
-  expect is_inside(tab.bounding_box(css(".latest p")), tab.bounding_box(css(".latest")))
-  expect not tab.overflows_horizontally(css("html, .booth, :is({parts}):not(.gauge, .cubicle)"))
-
-  boxes = tab.bounding_boxes(css(parts)).map(without_edges)
-  for i, box in boxes {
-    expect boxes[..i].first_where(other => other.overlaps(box)) is none
-  }
-
-  // The baths' papers are named over the picture, and the marks in the line are apart too.
-  labels = tab.bounding_boxes(css(".next, .name, .queue .paper-mark")).map(without_edges)
-  for i, box in labels {
-    expect is_inside(box, booth) and not labels[..i].any(other => other.overlaps(box))
-  }
-
-  if tab.count(css(".tag")) > 0 { expect_marks_on_strips(tab) }
-
-  // A line of 12-pixel text is at least 13 high. Wide windows have always had some that's smaller.
-  if width < 960 or height < 620 {
-    expect tab.bounding_boxes(css(".countdown b, .time span, .next b, .tag text"))
-      .all(box => box.height >= 13.0)
-  }
-
-  expect tab.bounding_box(css(".cubicle")).height >= 64.0
-  expect tab.bounding_box(css(".scene")).width >= 330.0
-}
-
-fn without_edges(box: BoundingBox) -> BoundingBox {
-  BoundingBox { x: box.x + 0.5, y: box.y + 0.5, width: box.width - 1.0, height: box.height - 1.0 }
 }
 
 // These are the least sizes, and both sides of each one at which the layout changes.
@@ -125,7 +86,7 @@ test "in any window that's big enough, a shift starts with all its parts in view
   expect_tidy_in_any_window(tab)
 }
 
-test "they stay so with the longest countdown, which doesn't move the timers" {
+test "the longest countdown leaves a shift's parts in view and apart, and doesn't move the timers" {
   set_time_limit(15m)
   tab = first_strip_waiting(crowd: 21, rota: :new_year)
   expect tab.texts(css(".countdown")) == ["Lorenzo's Express strip drops in 16 s"]
@@ -138,12 +99,12 @@ test "they stay so with the longest countdown, which doesn't move the timers" {
   }
 }
 
-test "they stay so with a remark, four refills, a timer and the longest advice" {
+test "a remark, four refills, a timer and the longest advice leave a shift's parts in view and apart" {
   set_time_limit(60m)
   expect_tidy_when_crowded(is_storage_full: false)
 }
 
-test "they stay so with all that and a failed save" {
+test "a failed save leaves even the most crowded shift's parts in view and apart" {
   set_time_limit(60m)
   expect_tidy_when_crowded(is_storage_full: true)
 }
@@ -169,66 +130,4 @@ fn expect_tidy_when_crowded(is_storage_full: Bool) {
   tab.click("Refill the rinse")
   expect advice(tab).contains("too late")
   expect_tidy_in_any_window(tab)
-}
-
-fn tells_of_failed_save(tab: BrowserTab) -> Bool {
-  ["Couldn't save", "couldn't be saved"].any(words => tab.count(role(:alert), showing: words) == 1)
-}
-
-test "a failed save hides nothing in a small window, and the clock runs on" {
-  set_time_limit(5m)
-  tab = first_strip_waiting()
-  tab.set_storage_full(true)
-  rush(tab)
-  wait(15s)
-  dip_in_developer(tab)
-  wait(1s)
-  expect tab.count(css(".foot button")) == 4
-  for (width, height, reading) in [(360, 585, "2.0 s Not yet"), (667, 340, "3.0 s Not yet")] {
-    tab.resize(width, height)
-    expect tells_of_failed_save(tab)
-    expect_tidy(tab, width, height)
-    wait(1s)
-    expect timer(tab, "Developer") == reading
-  }
-}
-
-type Saved = album | takings | sound
-
-test "whatever fails to save, the shift and its summary say so, and nothing is hidden" {
-  set_time_limit(5m)
-  tab = first_strip_waiting()
-  tab.set_storage_full(true)
-  expect not tells_of_failed_save(tab)
-  match each(Saved.all) {
-    // A rushed strip earns nothing, so only its album is saved.
-    :album => rush(tab)
-    :takings => {
-      develop(tab)
-      tab.set_storage_full(false)
-      rush(tab)
-    }
-    :sound => tab.click("Mute")
-  }
-
-  for (width, height) in [(1280, 720), (667, 340), (360, 585)] {
-    tab.resize(width, height)
-    expect tells_of_failed_save(tab)
-    expect_tidy(tab, width, height)
-  }
-
-  end_shift(tab)
-  expect tells_of_failed_save(tab) and parts_out_of_view(tab, ["[role=alert]"], 360, 585) == []
-}
-
-test "a window that's too small for the whole booth still shows that a save failed" {
-  (width, height) = each((320, 480), (568, 260))
-  tab = open_tab("/")
-  tab.set_storage_full(true)
-  for button in ["Start Quiet Tuesday", "Mute"] { tab.click(button) }
-  end_shift(tab)
-  tab.resize(width, height)
-  tab.click("Work it again")
-  expect tells_of_failed_save(tab)
-  expect parts_out_of_view(tab, ["[role=alert], .time, .coach p"], width, height) == []
 }

@@ -1,6 +1,6 @@
 // The steps by which the page tests read the page. They call a station by its label, such as
 // "Rinse".
-import test_tabs { BrowserTab, css }
+import test_tabs { BrowserTab, css, role }
 
 // The line under the controls, which has the advice or the reason for a refusal.
 pub fn advice(tab: BrowserTab) -> Text { only_text(tab, ".coach p") }
@@ -12,6 +12,10 @@ pub fn timer(tab: BrowserTab, bath: Str) -> Text { only_text(tab, "{selector_of(
 pub fn readout(tab: BrowserTab, station: Str) -> Text {
   parts = [".strength", ".next", ".time"]
   parts.flat_map(part => tab.texts(css("{selector_of(station)} {part}"))).join(", ")
+}
+
+pub fn tells_of_failed_save(tab: BrowserTab) -> Bool {
+  ["Couldn't save", "couldn't be saved"].any(words => tab.count(role(:alert), showing: words) == 1)
 }
 
 // All that a strip's close-up says, and the file that it saves.

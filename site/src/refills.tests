@@ -1,7 +1,10 @@
 // Refilling a bath that a strip is using.
 import test_tabs { BrowserTab, css, wait }
 
-import ./playing { deliver, dip, dip_in_developer, dip_wet_in_rinse, drain, fetch, first_strip_waiting, lift_after, send, soak }
+import ./playing {
+  deliver, dip, dip_in_developer, dip_wet_in_rinse, drain, fetch, first_strip_waiting, lift_after,
+  send, soak,
+}
 import ./reading { advice, close_up, readout }
 
 with test_tabs

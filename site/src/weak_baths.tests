@@ -1,12 +1,17 @@
 // What the page says about a strip whose bath has little green, or none.
 import test_tabs { BrowserTab, css, wait }
 
-import ./playing { dip, dip_wet_in_rinse, express_in_weak_rinse, glossy_in_spent_rinse, lift_after, rush, send, start_shift }
-import ./reading { advice, timer }
+import ./playing {
+  dip, dip_wet_in_rinse, express_in_weak_rinse, glossy_in_spent_rinse, lift_after, rush, send,
+  start_shift,
+}
+import ./reading { advice, readout, timer }
 
 with test_tabs
 
 const too_weak = "The rinse is too weak for a perfect strip. Lift it as its needle nears the red."
+const too_late = "It's too late for a perfect strip. Lift it as the rinse's needle nears the red."
+const let_it_soak = "Let it soak. Lift a strip when its needle is in the green."
 const needs_longer = "That strip needs longer in the rinse. You can put it back."
 const hold_still = "Hold still while it drips, or the drops will weaken the fixer."
 
@@ -16,11 +21,13 @@ fn green_width(tab: BrowserTab) -> F64 {
   if tab.is_visible(green) { tab.bounding_box(green).width } else { 0.0 }
 }
 
-test "a strip with no green is done a second before the red" {
+test "a strip in a spent bath is promised no green, and is done a second before the red" {
   set_time_limit(5m)
   tab = glossy_in_spent_rinse()
-  wait(6900ms)
-  expect tab.texts(css("#station-rinse :is(.time, .strength)")) == ["6.9 s Not yet", "40%"]
+  wait(1400ms)
+  expect readout(tab, "Rinse") == "40%, 1.4 s Not yet" and advice(tab) == too_weak
+  wait(5500ms)
+  expect readout(tab, "Rinse") == "40%, 6.9 s Not yet"
   expect advice(tab) == too_weak and tab.count(css(".advised")) == 0
   wait(100ms)
   expect advice(tab) == "The strip in the rinse is done. Lift it out."
@@ -35,7 +42,7 @@ test "a strip with no green is done a second before the red" {
   }
 }
 
-test "on the arm, it needs longer only if it was lifted before then" {
+test "a strip with no green needs longer only if it was lifted over a second before the red" {
   set_time_limit(5m)
   (time, at_first, drained) =
     each((6900ms, needs_longer, needs_longer), (7s, hold_still, "Now take it to the fixer."))
@@ -69,13 +76,12 @@ test "a strip that's lifted just before the red in two spent baths goes on, and 
   expect tab.has_text(css(".receipt"), "for a passable strip")
 }
 
-test "it's the same after a refill that came too late" {
+test "a strip whose refill came too late is done a second before the red, and goes on" {
   set_time_limit(5m)
   tab = glossy_in_spent_rinse()
   wait(6700ms)
   tab.click("Refill the rinse")
-  expect advice(tab)
-    == "It's too late for a perfect strip. Lift it as the rinse's needle nears the red."
+  expect advice(tab) == too_late
   wait(300ms)
   expect timer(tab, "Rinse") == "7.0 s Lift now"
   expect advice(tab) == "The strip in the rinse is done. Lift it out."
@@ -95,6 +101,21 @@ test "a strip that's short of its green isn't to be put back if that would take 
   expect advice(tab) == drained
 }
 
+test "the advice and the gauge say at once whether a refill has come in time" {
+  set_time_limit(5m)
+  (time, reading, green, line) = each<(Duration, Text, Text?, Text)>(
+    (1400ms, "1.4 s Not yet", "width: 31%;", let_it_soak),
+    (6600ms, "6.6 s Not yet", "width: 0%;", let_it_soak),
+    (6700ms, "6.7 s Not yet", none, too_late),
+  )
+  tab = glossy_in_spent_rinse()
+  wait(time)
+  tab.click("Refill the rinse")
+  expect timer(tab, "Rinse") == reading and advice(tab) == line
+  safe = css("#station-rinse .safe")
+  expect (if tab.count(safe) > 0 { tab.attribute(safe, "style") } else { none }) == green
+}
+
 test "a refill that's just in time leaves a green to wait for, so its timer doesn't say to lift" {
   set_time_limit(5m)
   tab = glossy_in_spent_rinse()
@@ -103,7 +124,7 @@ test "a refill that's just in time leaves a green to wait for, so its timer does
   expect green_width(tab) >= 3.0
   wait(1300ms)
   expect timer(tab, "Rinse") == "7.9 s Not yet"
-  expect advice(tab) == "Let it soak. Lift a strip when its needle is in the green."
+  expect advice(tab) == let_it_soak
   wait(100ms)
   expect timer(tab, "Rinse") == "8.0 s Hurry!"
 }

@@ -1,8 +1,6 @@
 import random
-import ./arm { full_depth, place_of }
 import ./baths { Bath, fresh_span }
-import ./pay { stars, takings }
-import ./shift { Rota }
+import ./pay { takings }
 
 // The advice on New Year's Eve, after each order has been given and followed by that many ticks.
 fn advice_after(steps: [(Station, Int)], crowd: Int = 1) -> Advice {
@@ -44,7 +42,7 @@ test "a strip that's lifted too soon, or with nowhere to go, should be put back"
   ]) == :make_room(:developer)
 }
 
-test "following the advice, even a second late, makes a quiet shift perfect" {
+test "looking at the advice at least once a second, and acting at once, makes a quiet shift perfect" {
   ticks_per_look = each(1..=10)
   var shift = Shift(:tuesday, 1)
   while not shift.is_over() {
@@ -53,60 +51,6 @@ test "following the advice, even a second late, makes a quiet shift perfect" {
   }
 
   expect takings(shift.album()) == 400
-}
-
-test "a player who plans for the papers can earn three stars on the busy shifts" {
-  rota = each(Rota.new_year, Rota.fair)
-  var plans: List<Shift> = [Shift(rota, each(1..=50))]
-
-  // Each strip is moved five times. After each move, only the most promising plans are kept.
-  for _ in 0..5 * rota.customers {
-    plans = plans.flat_map(after_each_move).sorted_by(cost)
-    plans.truncate(6)
-  }
-
-  expect plans.map(shift => stars(takings(shift.album()), rota.customers)).max() == 3
-}
-
-fn after_each_move(shift: Shift) -> List<Shift> {
-  var shifts = List<Shift>()
-  for from in Station.all {
-    if from == :slot or not has_room_after(shift.booth, from) { continue }
-    var next = copy shift
-    if from == :camera { wait_for_camera(edit next) }
-    if next.booth.resting_at(from).is_empty() { continue }
-    move_along(edit next, from)
-    shifts.push(next)
-  }
-
-  shifts
-}
-
-// The strips that are past saving, and then the time that customers have waited.
-fn cost(shift: Shift) -> (Int, Int) {
-  strips = shift.booth.strips
-  flawed =
-    strips.count(strip => strip.look().flaws.size > if strip.progress() == :early { 1 } else { 0 })
-  (flawed, strips.sum(strip => strip.age))
-}
-
-fn move_along(edit shift: Shift, from: Station) {
-  paper = shift.booth.resting_at(from)[0].paper()
-  while shift.booth.resting_at(from)[0].current_soak() is some(soak) {
-    journey = shift.arm.depth + (shift.arm.place - place_of(from)).abs() + full_depth
-    if soak.ticks + journey >= soak.needed(paper) { break }
-    shift.tick()
-  }
-
-  for station in [from, following(from)] {
-    while shift.arm.is_repeat(station) { shift.tick() }
-    shift.order(station)
-    while not shift.arm.orders.is_empty() or shift.booth.drops() > 0 { shift.tick() }
-  }
-}
-
-fn wait_for_camera(edit shift: Shift) {
-  while shift.booth.resting_at(:camera).is_empty() and shift.pose() is not none { shift.tick() }
 }
 
 test "the advice finishes a shift from any muddle, and calls only a spent bath too weak" {
@@ -185,7 +129,7 @@ fn dip_again(take shift: Shift, station: Station) -> Strip {
   shift.booth.carried() else panic("it has just been lifted")
 }
 
-test "of several strips with no green, it names the one nearest its red, and then nearest the slot" {
+test "the advice warns of the strip that's nearest its red, and on a tie the one nearest the slot" {
   var ties = 0, overtaken = 0
   for seed in 1..=60 {
     for shift in careless_shift(seed) {

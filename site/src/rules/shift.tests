@@ -61,7 +61,7 @@ test "whatever the player does, the soaks agree with a stopwatch" (acts: List<Ac
 }
 
 // Short lists of acts seldom get as far as a weak bath with a strip in it.
-test "they agree in long shifts too, where baths are refilled under their strips" {
+test "in long shifts, with baths refilled under their strips, the soaks agree with a stopwatch" {
   var refilled = Set<Bath>()
   for seed in 1..=30 {
     shift = play_by_stopwatch(random_acts(seed))
@@ -148,7 +148,7 @@ test "each crowd orders just its shift's papers, in an order of its own, and is 
   expect if rota == :tuesday { orders.size == 1 } else { orders.size >= 40 }
 }
 
-test "crowd 1 begins with the people and faces that it had before there were papers" {
+test "crowd 1 begins with Pearl and Nell and their recorded faces, in every kind of shift" {
   [pearl, nell, ..] = Shift(each(Rota.all), 1).sittings else panic("a shift has several customers")
   expect pearl.person.name == "Pearl" and nell.person.name == "Nell"
   expect pearl.faces.map(face => (face.expression, face.tilt))
@@ -209,8 +209,8 @@ fn is_blocked(booth: Booth, from: Station) -> Bool {
   following(from).bath is some(bath) and booth.is_in_use(bath)
 }
 
-test "a shift in which only unused baths are refilled plays and pays as it always has" {
-  // These came from the page as it was when no other bath could be refilled.
+test "nine hasty shifts come to their recorded takings, flaws and waits" {
+  // These figures were recorded from the game, and not worked out by hand.
   (rota, seed, outcome) = each(
     (Rota.tuesday, 1, (248, 117, 1835)),
     (Rota.tuesday, 2, (200, 205, 1687)),

@@ -1,7 +1,7 @@
 import test_tabs { becomes_true, css, wait }
 
-import /site/src/playing { develop, first_strip_waiting, glossy_in_spent_rinse, send }
-import /site/src/reading { advice, timer }
+import /site/src/playing { develop, first_strip_waiting, send }
+import /site/src/reading { advice }
 
 with test_tabs
 
@@ -34,19 +34,6 @@ test "stopping the arm forgets its orders, and it keeps hold of its strip" {
   expect tab.count(css(".clip [data-strip]")) == 1 and tab.is_disabled("Stop arm")
 }
 
-test "no order is offered while the arm has all that it can remember" {
-  tab = first_strip_waiting()
-  wait(30s)
-  send(tab, "Camera", 1s)
-  send(tab, "Developer", 8s)
-  send(tab, "Developer", 3s)
-  for station in ["Rinse", "Camera", "Developer", "Rinse"] { tab.click(station) }
-  expect tab.count(css(".order")) == 4
-  expect tab.texts(css(".possible")) == []
-  wait(1s)
-  expect tab.texts(css(".possible")) == ["Dip wet, −15%"]
-}
-
 test "putting a strip back is advised only once a click would do it" {
   tab = first_strip_waiting()
   send(tab, "Camera", 1s)
@@ -63,43 +50,4 @@ test "no strip is promised after the last one" {
   wait(30s)
   for _ in 0..4 { develop(tab, soaks: [1s, 1s, 1s, 1s]) }
   expect advice(tab) == "That's the last strip of the shift."
-}
-
-test "no green is promised in a bath that's too weak to have any" {
-  set_time_limit(120s)
-  tab = glossy_in_spent_rinse()
-  wait(1400ms)
-  expect tab.texts(css("#station-rinse .strength")) == ["40%"]
-  expect advice(tab)
-    == "The rinse is too weak for a perfect strip. Lift it as its needle nears the red."
-}
-
-test "the advice and the gauge say at once whether a refill has come in time" {
-  set_time_limit(5m)
-  (time, reading, green, line) = each<(Duration, Text, Text?, Text)>(
-    (
-      6600ms,
-      "6.6 s Not yet",
-      "width: 0%;",
-      "Let it soak. Lift a strip when its needle is in the green.",
-    ),
-    (
-      6700ms,
-      "6.7 s Not yet",
-      none,
-      "It's too late for a perfect strip. Lift it as the rinse's needle nears the red.",
-    ),
-    (
-      1400ms,
-      "1.4 s Not yet",
-      "width: 31%;",
-      "Let it soak. Lift a strip when its needle is in the green.",
-    ),
-  )
-  tab = glossy_in_spent_rinse()
-  wait(time)
-  tab.click("Refill the rinse")
-  expect timer(tab, "Rinse") == reading and advice(tab) == line
-  safe = css("#station-rinse .safe")
-  expect (if tab.count(safe) > 0 { tab.attribute(safe, "style") } else { none }) == green
 }

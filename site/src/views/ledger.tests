@@ -1,6 +1,8 @@
 import test_tabs { BrowserTab, css }
 
-import /site/src/playing { deliver, develop, dip, end_shift, fetch, first_strip_waiting, lift_after, send, soak }
+import /site/src/playing {
+  deliver, develop, dip, end_shift, fetch, first_strip_waiting, lift_after, send, soak,
+}
 import /site/src/reading { close_up }
 
 with test_tabs

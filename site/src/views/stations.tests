@@ -1,7 +1,9 @@
 import random
 import test_tabs { css, wait }
 
-import /site/src/playing { dip, dip_in_developer, drain, first_strip_waiting, lift, lift_after, rush, send, start_shift }
+import /site/src/playing {
+  dip, dip_in_developer, drain, first_strip_waiting, lift, lift_after, rush, send, start_shift,
+}
 import /site/src/reading { readout, timer }
 
 with test_tabs
@@ -65,6 +67,19 @@ test "the buttons look past the orders that the arm has yet to carry out" {
   tab = first_strip_waiting()
   tab.click("Camera")
   expect tab.texts(css(".possible")) == ["Dip Pearl"]
+}
+
+test "no order is offered while the arm has all that it can remember" {
+  tab = first_strip_waiting()
+  wait(30s)
+  send(tab, "Camera", 1s)
+  send(tab, "Developer", 8s)
+  send(tab, "Developer", 3s)
+  for station in ["Rinse", "Camera", "Developer", "Rinse"] { tab.click(station) }
+  expect tab.count(css(".order")) == 4
+  expect tab.texts(css(".possible")) == []
+  wait(1s)
+  expect tab.texts(css(".possible")) == ["Dip wet, −15%"]
 }
 
 test "however busy the arm is, a station is lit exactly when it would take an order" {
