@@ -12,6 +12,7 @@ with test_tabs
 const too_weak = "The rinse is too weak for a perfect strip. Lift it as its needle nears the red."
 const too_late = "It's too late for a perfect strip. Lift it as the rinse's needle nears the red."
 const let_it_soak = "Let it soak. Lift a strip when its needle is in the green."
+const catch_up = "Let the arm catch up."
 const needs_longer = "That strip needs longer in the rinse. You can put it back."
 const hold_still = "Hold still while it drips, or the drops will weaken the fixer."
 
@@ -143,6 +144,19 @@ test "a strip with no green is warned of while another is soaking" {
   wait(4s)
   expect tab.texts(css(".time"))[..2] == ["4.2 s Not yet", "7.0 s Lift now"]
   expect advice(tab) == "The strip in the rinse is done. Lift it out."
+}
+
+test "the advice is to let the arm catch up until it has lifted a strip with no green" {
+  set_time_limit(5m)
+  tab = glossy_in_spent_rinse()
+  wait(3s)
+  expect readout(tab, "Rinse") == "40%, 3.0 s Not yet"
+  tab.click("Refill the fixer")
+  for key in ["3", "4"] { tab.press(key) }
+  for (time, line) in [(0s, catch_up), (300ms, catch_up), (100ms, let_it_soak)] {
+    wait(time)
+    expect advice(tab) == line
+  }
 }
 
 test "a safe span of a single tick has a green that can be seen" {

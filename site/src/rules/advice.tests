@@ -53,6 +53,24 @@ test "looking at the advice at least once a second, and acting at once, makes a 
   expect takings(shift.album()) == 400
 }
 
+test "a strip with no green that the arm is to deliver makes the advice wait for the arm" {
+  // Four Glossies are rushed, and the last is left in a dryer at 40%.
+  var shift = Shift(:tuesday, 1)
+  for _ in 0..950 { shift.tick() }
+  for number in 1..=4 {
+    for from in Station.all[..if number < 4 { 5 } else { 4 }] {
+      for station in [from, following(from)] { shift.order(station) }
+      while not shift.arm.is_resting() { shift.tick() }
+    }
+  }
+
+  expect advise(shift) == :too_weak(:dryer)
+  for station in [Station.dryer, :slot] { shift.order(station) }
+  expect advise(shift) == :wait_for_arm
+  while shift.booth.held is none { shift.tick() }
+  expect advise(shift) == :all_done
+}
+
 test "the advice finishes a shift from any muddle, and calls only a spent bath too weak" {
   var shift = Shift(:new_year, 1), rng = random.new(each(1..=12))
   for _ in 0..rng.below(2000) {

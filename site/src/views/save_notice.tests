@@ -63,3 +63,21 @@ test "a window that's too small for the whole booth still shows that a save fail
   expect tells_of_failed_save(tab)
   expect parts_out_of_view(tab, ["[role=alert], .time, .coach p"], width, height) == []
 }
+
+test "the notice of a failed save stays until the next delivery, which saves both strips" {
+  set_time_limit(5m)
+  tab = first_strip_waiting()
+  tab.set_storage_full(true)
+  develop(tab)
+  expect tells_of_failed_save(tab)
+  tab.set_storage_full(false)
+  wait(1s)
+  expect tells_of_failed_save(tab)
+  develop(tab)
+  expect not tells_of_failed_save(tab)
+
+  tab.reload()
+  expect tab.texts(css(".best"))[0] == "Best $1.89 ★☆☆"
+  tab.click("See the album")
+  expect tab.texts(css(".caption")) == ["Perfect $1.00", "Perfect $0.89"]
+}

@@ -2,7 +2,8 @@ import random
 import test_tabs { css, wait }
 
 import /site/src/playing {
-  dip, dip_in_developer, drain, first_strip_waiting, lift, lift_after, rush, send, start_shift,
+  deliver, develop, dip, dip_in_developer, drain, fetch, first_strip_waiting, lift, lift_after,
+  rush, send, soak, start_shift,
 }
 import /site/src/reading { readout, timer }
 
@@ -15,6 +16,26 @@ test "each station says what a click on it would do" {
   send(tab, "Camera", 1s)
   expect tab.texts(css(".possible")) == ["Put back", "Dip Pearl"]
   expect tab.texts(css(".count")) == ["0 waiting", "0 done"]
+}
+
+test "a strip is hung in the dryer, leaves it with no drops, and is delivered to a happy customer" {
+  set_time_limit(120s)
+  tab = first_strip_waiting()
+  fetch(tab)
+  soak(tab, "Developer", 7s)
+  soak(tab, "Rinse", 5s)
+  dip(tab, "Fixer")
+  lift_after(tab, "Fixer", 9s)
+  expect tab.texts(css("#station-dryer .job")) == ["Hang wet, −15%"]
+  wait(1500ms)
+  expect tab.texts(css("#station-dryer .job")) == ["Hang Pearl"]
+  dip(tab, "Dryer")
+  lift_after(tab, "Dryer", 8s)
+  expect tab.count(css(".drop")) == 0 and tab.texts(css("#station-slot .job")) == ["Deliver Pearl"]
+  deliver(tab)
+  expect tab.texts(css(".reaction q")) == ["That's going in my wallet!"]
+  develop(tab)
+  expect tab.texts(css(".reaction q")) == ["Oh, I'm gorgeous."]
 }
 
 test "a bath's timer and needle follow its strip through the safe span" {
