@@ -135,8 +135,8 @@ fn saved_album(rota: Rota) -> Text {
     + `{"bath":"rinse","ticks":50},{"bath":"fixer","ticks":90},{"bath":"dryer","ticks":80}]}]}`
 }
 
-test "an album from before there were papers opens as Glossy, whatever its customer orders now" {
-  // This is in the form that the page wrote then. Pearl now orders Express at crowd 1's Fair.
+test "an album from before there were papers opens as Glossy, whatever its customer asks for now" {
+  // This is in the form that the page wrote then. Pearl now asks for Express at crowd 1's Fair.
   album = `{"rota":"fair","strips":[{"number":1,"sitting":{"person":{"name":"Pearl","hair":"curls",`
     + `"extra":"cat_eyes","hat":"bare","outfit":"stripes","skin":2,"hair_color":5,"cloth":4,`
     + `"jaw":5},"faces":[{"expression":"grin","tilt":4},{"expression":"puffed","tilt":-7},`

@@ -6,7 +6,7 @@ import ./keys
 import ./sight
 import ./rules/shift { Shift }
 import ./views/pause { Pause }
-import ./views/album { Album, Keepsake }
+import ./views/album { Album, KeptAlbumScreen }
 import ./views/close_up { CloseUp }
 import ./views/coach { Coach }
 import ./views/front { Front }
@@ -26,7 +26,7 @@ view Page() {
   <main class="dark" on.keydown={keys.press(event)}>
     match game.screen {
       :welcome => <Welcome/>
-      :kept(album) => <Keepsake album={album}/>
+      :kept(album) => <KeptAlbumScreen album={album}/>
       :booth | :summary => {
         <TopBar/>
         if game.screen == :booth { <Cabinet/> } else { <Summary/> }

@@ -123,6 +123,6 @@ action show_refusal(reason: Refusal) {
   @refusal = none
 }
 
-pub fn cancel_orders() { @shift.cancel_orders() }
+pub fn stop_arm() { @shift.stop_arm() }
 
-pub fn renew(bath: Bath) { @shift.renew(bath) }
+pub fn refill(bath: Bath) { @shift.refill(bath) }

@@ -24,7 +24,7 @@ pub fn press(event: KeyEvent) {
   match key {
     :pause => game.set_paused(not game.is_paused)
     :send(station) => if game.is_running { game.order(station) }
-    :stop_arm => if game.is_running { game.cancel_orders() }
+    :stop_arm => if game.is_running { game.stop_arm() }
   }
 }
 

@@ -53,23 +53,23 @@ pub fn account_for(shift: Shift, paper: Paper) -> Account {
 
   delivered = shift.album().filter(strip => strip.paper() == paper)
   prove delivered == on_paper(shift.album(), paper)
-  proof only_orders_are_delivered(shift.booth.strips, shift.sittings, paper)
+  proof deliveries_are_within_demand(shift.booth.strips, shift.sittings, paper)
   settle(delivered, paper, demand(shift.rota, paper))
 }
 
 // At first nothing is delivered, and each strip moves its share to the other three amounts.
-fn settle(delivered: [Strip], paper: Paper, ordered: Size) -> Account {
-  proved require delivered.size <= ordered and every strip in delivered { strip.paper() == paper }
-  claim result.splits(ordered * best_pay(paper))
+fn settle(delivered: [Strip], paper: Paper, demanded: Size) -> Account {
+  proved require delivered.size <= demanded and every strip in delivered { strip.paper() == paper }
+  claim result.splits(demanded * best_pay(paper))
   claim result.taken == delivered.sum(pay_for)
   claim result.lost_to_waiting == delivered.sum(waiting_loss)
-  claim result.not_delivered == (ordered - delivered.size) * best_pay(paper)
+  claim result.not_delivered == (demanded - delivered.size) * best_pay(paper)
 
-  var account = Account { not_delivered: ordered * best_pay(paper) }
+  var account = Account { not_delivered: demanded * best_pay(paper) }
   for i, strip in delivered {
     invariant account.taken == delivered[..i].sum(pay_for)
     invariant account.lost_to_waiting == delivered[..i].sum(waiting_loss)
-    invariant account.not_delivered == (ordered - i) * best_pay(paper)
+    invariant account.not_delivered == (demanded - i) * best_pay(paper)
 
     account.taken += pay_for(strip)
     account.lost_to_waiting += waiting_loss(strip)
@@ -93,10 +93,12 @@ pub fn total_account(shift: Shift) -> Account {
   }
 }
 
-proof fn only_orders_are_delivered(strips: [Strip], sittings: [Sitting], paper: Paper) {
+proof fn deliveries_are_within_demand(strips: [Strip], sittings: [Sitting], paper: Paper) {
   require strips.size <= sittings.size and every i, strip in strips { strip.sitting == sittings[i] }
   claim on_paper(strips.filter(strip => strip.station == :slot), paper).size
     <= sittings.count(sitting => sitting.paper == paper)
 
-  if not strips.is_empty() { only_orders_are_delivered(strips[1..], sittings[1..], paper) }
+  if not strips.is_empty() {
+    deliveries_are_within_demand(strips[1..], sittings[1..], paper)
+  }
 }

@@ -99,7 +99,7 @@ test "the advice finishes a shift from any muddle, and calls only a spent bath t
 fn careless_shift(seed: Int) -> List<Shift> {
   var shift = Shift(:new_year, seed), rng = random.new(seed), moments = List<Shift>()
   while not shift.is_over() {
-    if rng.chance(0.001) { shift.renew(Bath.all[rng.below(Bath.all.size)]) }
+    if rng.chance(0.001) { shift.refill(Bath.all[rng.below(Bath.all.size)]) }
     near_red = shift.booth.strips.first_where(
       strip => strip.progress() == :early and ticks_to_spare(strip) <= 12
     )

@@ -86,7 +86,7 @@ pub fn Arm.is_repeat(self, station: Station) -> Bool {
   @is_rising and @place == place_of(station)
 }
 
-pub fn Arm.cancel(edit self) { @orders.clear() }
+pub fn Arm.stop(edit self) { @orders.clear() }
 
 pub fn Arm.tick(edit self, edit booth: Booth) {
   proved require booth.can_follow(@orders)
@@ -102,7 +102,7 @@ pub fn Arm.tick(edit self, edit booth: Booth) {
 
   if @is_resting() { return booth.drain() }
 
-  // An arm whose orders were canceled between stations rolls back to the one on its left.
+  // An arm that was stopped between stations rolls back to the one on its left.
   target = @orders.first().map(place_of) else (@place - @place % steps_between_stations)
   if @orders.first() is some(station) and @place == target and not @is_rising {
     @lower(station, edit booth)

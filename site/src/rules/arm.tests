@@ -66,10 +66,10 @@ test "a strip drains while the arm rests, and not while it moves" {
   expect bench.booth.strength(:rinse) == strength
 }
 
-test "canceling at any point before the dip leaves the strip on the arm, over a station" {
+test "stopping the arm at any point before the dip leaves the strip in its clip, over a station" {
   var bench = bench_with([:camera, :developer])
   bench.run(each(4..16))
-  bench.arm.cancel()
+  bench.arm.stop()
   bench.run(4)
   expect bench.arm.is_resting() and bench.booth.held == 0
 }

@@ -213,10 +213,10 @@ pub fn Booth.drain(edit self) {
   if @wet_ticks > 0 { @wet_ticks -= 1 }
 }
 
-pub fn Booth.can_renew(self, bath: Bath) -> Bool { @strength(bath) < full_strength }
+pub fn Booth.can_refill(self, bath: Bath) -> Bool { @strength(bath) < full_strength }
 
-pub fn Booth.renew(edit self, bath: Bath) {
-  require @can_renew(bath)
+pub fn Booth.refill(edit self, bath: Bath) {
+  require @can_refill(bath)
   claim @stations() == old @stations()
 
   @strengths[Int(bath)] = full_strength

@@ -50,10 +50,10 @@ test "a strip doesn't soak on the arm, and carries on when it's put back, at no 
   expect booth.strips.map(strip => strip.age) == [31, 31, 31]
 }
 
-test "only a weakened bath can be renewed, whether or not a strip is using it" {
+test "only a weakened bath can be refilled, whether or not a strip is using it" {
   var booth = booth_after([:camera, :developer, :developer, :rinse, :rinse])
-  expect Bath.all.filter(bath => booth.can_renew(bath)) == [:developer, :rinse]
-  booth.renew(:developer)
+  expect Bath.all.filter(bath => booth.can_refill(bath)) == [:developer, :rinse]
+  booth.refill(:developer)
   expect booth.strengths == [100, 85, 100, 100]
 }
 
@@ -61,7 +61,7 @@ test "a strip that's on the arm at a refill has the good of it only once it's pu
   var booth = booth_after([:camera, :developer, :developer, :rinse])
   for _ in 0..20 { booth.tick() }
   booth.work(:rinse)
-  booth.renew(:rinse)
+  booth.refill(:rinse)
   for _ in 0..10 { booth.tick() }
 
   // 20 ticks at 85% do the work of 17, out of the 40 that Glossy needs.

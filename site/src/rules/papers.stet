@@ -1,4 +1,4 @@
-// The papers that a customer can order. Their times in the baths are in baths.stet.
+// The papers that a customer can ask for. Their times in the baths are in baths.stet.
 import json { Json }
 
 // A strip comes out of a liquid with `drops` on it. Nothing drips into the developer, but that

@@ -1,4 +1,5 @@
 // What customers pay, in cents, and how many stars a shift earns.
+import ./baths { ticks_per_second }
 import ./look { Grade }
 import ./papers { Paper, by_paper }
 import ./strip { Strip }
@@ -13,7 +14,7 @@ pub fn tip(paper: Paper, grade: Grade, waited: Size) -> Int {
   claim result
     == max(50 - seconds_late, if paper == :express and grade == :perfect { 10 } else { 0 })
 
-  (best_tip - (waited - paper.patience) / 10).clamp(least_tip(paper, grade), best_tip)
+  (best_tip - (waited - paper.patience) / ticks_per_second).clamp(least_tip(paper, grade), best_tip)
 }
 
 // A perfect strip keeps enough of its tip to earn as much as a passable one can. Only Express is

@@ -20,7 +20,7 @@ pub table Rota | title: Str       | customers: Size | gap: Int {
 
 Rota is Json
 
-// How many of a shift's customers order a paper.
+// How many of a shift's customers ask for a paper.
 pub table demand(rota: Rota, paper: Paper) -> Size {
   :tuesday  | :glossy            => 4
   :tuesday  | :express or :sepia => 0
@@ -62,7 +62,7 @@ pub type Shift {
   claim every i, strip in @booth.strips { strip.number == i + 1 }
   // The arm can carry out every order that it has accepted.
   claim @booth.can_follow(@arm.orders)
-  // The rota says how many customers come, how many order each paper, and how long each one sits.
+  // The rota says how many customers come, how many ask for each paper, and how long each one sits.
   claim @sittings.size == @rota.customers
   claim every paper: Paper {
     @sittings.count(sitting => sitting.paper == paper) == demand(@rota, paper)
@@ -238,18 +238,18 @@ pub fn Shift.next_arm(self) -> Arm {
   arm
 }
 
-pub fn Shift.cancel_orders(edit self) {
+pub fn Shift.stop_arm(edit self) {
   claim @arm.orders.is_empty()
   claim identical(self, Shift { ..old self, arm: @arm })
   claim @arm.place == old @arm.place and @arm.depth == old @arm.depth
 
-  @arm.cancel()
+  @arm.stop()
 }
 
-pub fn Shift.can_renew(self, bath: Bath) -> Bool { @refills > 0 and @booth.can_renew(bath) }
+pub fn Shift.can_refill(self, bath: Bath) -> Bool { @refills > 0 and @booth.can_refill(bath) }
 
 // Brings a bath back to full strength, or does nothing if that can't be done now.
-pub fn Shift.renew(edit self, bath: Bath) {
+pub fn Shift.refill(edit self, bath: Bath) {
   spec is_allowed = old @refills > 0 and old @booth.strengths[Int(bath)] < 100
   claim @refills == old @refills - (if is_allowed { 1 } else { 0 })
   claim every i, was in old @booth.strengths {
@@ -288,8 +288,8 @@ pub fn Shift.renew(edit self, bath: Bath) {
   // In an unused bath, it changes no strip at all.
   claim if not (old @booth).is_in_use(bath) { @booth.strips == old @booth.strips }
 
-  if not @can_renew(bath) { return }
-  @booth.renew(bath)
+  if not @can_refill(bath) { return }
+  @booth.refill(bath)
   @refills -= 1
 }
 

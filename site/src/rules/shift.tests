@@ -28,13 +28,13 @@ test "there are two refills, and none is spent on a bath that's fresh" {
   var shift = Shift(:tuesday, 1)
   shift.run(50)
   for station in [Station.camera, :developer, :developer, :rinse, :rinse, :fixer, :fixer, :dryer] {
-    shift.renew(:dryer)
+    shift.refill(:dryer)
     shift.order(station)
     shift.run(20)
   }
 
   // Each pause was 12 ticks, which left one drop on the strip.
-  for bath in [Bath.dryer, :dryer, :fixer, :fixer, :rinse, :developer] { shift.renew(bath) }
+  for bath in [Bath.dryer, :dryer, :fixer, :fixer, :rinse, :developer] { shift.refill(bath) }
   expect shift.booth.strengths == [98, 97, 100, 100] and shift.refills == 0
 }
 
@@ -48,13 +48,13 @@ test "a refill doesn't dry the strip on the arm, which still weakens its next ba
 
   for station in [Station.rinse, :fixer] { shift.order(station) }
   shift.run(6)
-  shift.renew(:developer)
+  shift.refill(:developer)
   expect shift.refills == 1 and shift.booth.drops() == 5
   shift.run(10)
   expect shift.booth.strengths == [100, 100, 85, 100]
 }
 
-type Act = order(Station) | advance(from: Station) | cancel | renew(Bath) | wait(ticks: u8)
+type Act = order(Station) | advance(from: Station) | stop_arm | refill(Bath) | wait(ticks: u8)
 
 test "whatever the player does, the soaks agree with a stopwatch" (acts: List<Act>) {
   _ = play_by_stopwatch(acts)
@@ -78,8 +78,8 @@ fn random_acts(seed: Int) -> List<Act> {
   for _ in 0..300 {
     station = Station.all[rng.below(Station.all.size)]
     acts.push(match rng.below(20) {
-      0 => :renew(Bath.all[rng.below(Bath.all.size)])
-      1 => :cancel
+      0 => :refill(Bath.all[rng.below(Bath.all.size)])
+      1 => :stop_arm
       2..=6 => :order(station)
       7..=12 => :advance(station)
       else => :wait(u8(rng.below(40)))
@@ -125,16 +125,16 @@ fn Shift.act(edit self, act: Act) {
       @order(from)
       @order(following(from))
     }
-    :cancel => @cancel_orders()
-    :renew(bath) => @renew(bath)
+    :stop_arm => @stop_arm()
+    :refill(bath) => @refill(bath)
     :wait(_) => {}
   }
 }
 
-test "each crowd orders just its shift's papers, in an order of its own, and is otherwise the same" {
+test "each crowd asks for just its shift's papers, in a sequence of its own, and is otherwise the same" {
   (rota, counts) =
     each((Rota.tuesday, [4, 0, 0]), (Rota.fair, [3, 2, 2]), (Rota.new_year, [4, 3, 3]))
-  var orders = Set<List<Paper>>()
+  var sequences = Set<List<Paper>>()
   for seed in 1..=50 {
     sittings = Shift(rota, seed).sittings
     papers = sittings.map(sitting => sitting.paper)
@@ -142,10 +142,10 @@ test "each crowd orders just its shift's papers, in an order of its own, and is 
     expect Shift(rota, seed).sittings == sittings
     expect sittings.map(sitting => Sitting { ..sitting, paper: :glossy })
       == crowd(seed, rota.customers)
-    _ = orders.add(papers)
+    _ = sequences.add(papers)
   }
 
-  expect if rota == :tuesday { orders.size == 1 } else { orders.size >= 40 }
+  expect if rota == :tuesday { sequences.size == 1 } else { sequences.size >= 40 }
 }
 
 test "crowd 1 begins with Pearl and Nell and their recorded faces, in every kind of shift" {
@@ -163,7 +163,7 @@ fn hasty_shift(rota: Rota, seed: Int) -> (Int, Int, Int) {
   var shift = Shift(rota, seed), rng = random.new(seed)
   while not shift.is_over() {
     bath = Bath.all[rng.below(Bath.all.size)]
-    if rng.chance(0.02) and not shift.booth.is_in_use(bath) { shift.renew(bath) }
+    if rng.chance(0.02) and not shift.booth.is_in_use(bath) { shift.refill(bath) }
     if hasty_order(shift, bath, edit rng) is some(station) {
       shift.order(station) catch _ {}
     }

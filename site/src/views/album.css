@@ -1,4 +1,4 @@
-.keepsake { padding-top: 1.2rem }
+.kept-album { padding-top: 1.2rem }
 
 .album {
   margin-top: 1.2rem;

@@ -8,9 +8,9 @@ import /site/src/rules/pay { dollars, pay_for }
 import /site/src/rules/shift { Rota }
 import /site/src/rules/strip { Strip }
 
-// The screen for an album from an earlier shift.
-pub view Keepsake(album: KeptAlbum) {
-  <div class="keepsake">
+// The screen for an album that was kept from an earlier shift.
+pub view KeptAlbumScreen(album: KeptAlbum) {
+  <div class="kept-album">
     <button autofocus on.click={game.leave()}>
       <Icon name={icons.chevron_left}/>"Back to the shifts"
     </button>

@@ -11,11 +11,7 @@ pub view Coach() {
     <p role="status">{game.refusal.map(refusal_line) else advice_line(game.advice)}</p>
     <div class="corner">
       <SaveNotice/>
-      <button
-        class="small"
-        disabled={game.shift.arm.orders.is_empty()}
-        on.click={game.cancel_orders()}
-      >
+      <button class="small" disabled={game.shift.arm.orders.is_empty()} on.click={game.stop_arm()}>
         "Stop arm"
       </button>
     </div>

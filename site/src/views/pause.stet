@@ -1,4 +1,5 @@
-// The dialog that's shown while the clock is stopped.
+// The dialog that's shown during a pause, which the player asks for or starts by leaving the
+// window.
 import widgets/dialog
 import widgets/shortcuts
 

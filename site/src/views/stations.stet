@@ -113,8 +113,8 @@ view StrengthRow(bath: Bath) {
       <button
         class="small"
         aria-label="{verb} the {bath.name}"
-        disabled={not game.shift.can_renew(bath)}
-        on.click={game.renew(bath)}
+        disabled={not game.shift.can_refill(bath)}
+        on.click={game.refill(bath)}
       >
         {verb}
       </button>
