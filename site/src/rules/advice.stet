@@ -38,7 +38,7 @@ spec fn has_only_red_ahead(strip: Strip) -> Bool {
     and not (soak.ticks < soak.needed(strip.paper()) <= soak.longest(strip.paper()))
 }
 
-// This goes by where the arm's orders will leave things, so it's never what was just ordered.
+// `next_step`, below, has the order of priority.
 pub fn advise(shift: Shift) -> Advice {
   // It never sends the arm where there would be nothing that it could do.
   claim if result.station() is some(to) { shift.booth.can_follow(shift.arm.orders + [to]) }
@@ -81,74 +81,105 @@ pub fn advise(shift: Shift) -> Advice {
   // It never says that the work is done while a customer has yet to sit.
   claim if result == :all_done { shift.booth.strips.size == shift.rota.customers }
 
-  // It's the next step, unless that's an order that the arm isn't ready for.
-  claim result == next_step(shift)
-    or result == :wait_for_arm
-      and next_step(shift).station() is some(to)
-      and (shift.arm.orders.size == 4 or shift.arm.is_repeat(to))
-
-  advice = next_step(shift)
-  to = advice.station() else return advice
-  if shift.arm.is_full() or shift.arm.is_repeat(to) { :wait_for_arm } else { advice }
-}
-
-fn next_step(shift: Shift) -> Advice {
-  claim if result.station() is some(to) { shift.plan().can_follow([to]) }
-  claim if result is :too_weak(station) and station.bath is some(bath) {
-    shift.plan().strength(bath) < 100
+  // It's the next step, unless that's an order that the arm isn't ready for, or says that all is
+  // well while a strip with no green is still in its bath.
+  spec planned = next_step(shift)
+  spec must_catch_up = if planned.station() is some(to) {
+    shift.arm.orders.size == 4 or shift.arm.is_repeat(to)
+  } else {
+    planned is :wait_for_baths | :wait_for_customer | :all_done
+      and any i, strip in shift.booth.strips { shift.booth.held != i and has_only_red_ahead(strip) }
   }
 
+  claim result == if must_catch_up { Advice.wait_for_arm } else { planned }
+
+  step = next_step(shift)
+  if is_ahead_of_arm(step, shift) { :wait_for_arm } else { step }
+}
+
+// The advice, in its order of priority. This goes by where the arm's orders will leave things, so
+// it's never what was just ordered.
+fn next_step(shift: Shift) -> Advice {
+  booth = shift.plan()
+  if booth.carried() is some(strip) { return advise_carrying(booth, strip) }
+  if bath_to_lift_from(booth) is some(station) { return :lift(station) }
+  if can_start_a_strip(booth) { return :lift(:camera) }
+  if warning(booth) is some(advice) { return advice }
+  if is_any_bath_in_use(booth) { return :wait_for_baths }
+  if shift.pose() is none { :all_done } else { :wait_for_customer }
+}
+
+pub proof fn next_step_keeps_its_priorities(shift: Shift) {
+  spec step = next_step(shift)
+
   // It lifts only a done strip from a bath, and leaves none there that could move on.
-  claim if result is :lift(station) and station != :camera {
+  claim if step is :lift(station) and station != :camera {
     any strip in shift.plan().strips { strip.station == station and counts_as_done(strip) }
   }
 
   claim if shift.plan().held is none {
     every strip in shift.plan().strips {
-      if counts_as_done(strip) and has_room_after(shift.plan(), strip.station) {
-        result is :lift(station) and station != :camera
+      if counts_as_done(strip) and shift.plan().has_room_after(strip.station) {
+        step is :lift(station) and station != :camera
       }
     }
   }
 
   // With nothing to move, it gives any warning that there is, whatever else is soaking.
   claim if shift.plan().held is none and warning(shift.plan()) is some(advice) {
-    result is :lift(_) or result == advice
+    step is :lift(_) or step == advice
+  }
+}
+
+// A step is meant for when the arm has carried out its orders. Until then, the arm may not take the
+// order that the step asks for, and a step that says all is well may be untrue.
+fn is_ahead_of_arm(step: Advice, shift: Shift) -> Bool {
+  if step.station() is some(to) { return shift.arm.is_full() or shift.arm.is_repeat(to) }
+  says_all_is_well = step is :wait_for_baths | :wait_for_customer | :all_done
+  says_all_is_well and is_soaking_without_green(shift.booth)
+}
+
+fn advise_carrying(booth: Booth, strip: Strip) -> Advice {
+  proved require booth.carried() == strip
+  claim if result.station() is some(to) { booth.can_follow([to]) }
+
+  // A strip needs longer exactly when it isn't done, and there's time to put it back.
+  claim (result is :soak_longer(_)) == (not counts_as_done(strip) and ticks_before_red(strip) >= 8)
+
+  if strip.station != :camera and not is_done(strip) and ticks_to_spare(strip) >= put_back_ticks {
+    return :soak_longer(strip.station)
   }
 
-  booth = shift.plan()
-  if booth.carried() is some(strip) { return advise_carrying(booth, strip) }
+  if not booth.has_room_after(strip.station) { return :make_room(strip.station) }
+  next = following(strip.station)
+  if booth.drops() > 0 { :drain(next) } else { :pass_on(next) }
+}
 
-  movable = booth.strips.filter(strip => is_done(strip) and has_room_after(booth, strip.station))
-  if movable.min_by(ticks_to_spare) is some(strip) {
-    prove booth.strips.has(strip)
-    prove booth.stations().has(strip.station)
-    return :lift(strip.station)
-  }
+// Of the strips that are done and have room to move on, the one that's nearest its red.
+fn bath_to_lift_from(booth: Booth) -> Station? {
+  claim if booth.held is none and result is some(station) { booth.can_follow([station]) }
 
-  if not booth.resting_at(:camera).is_empty() and has_room_after(booth, :camera) {
-    prove booth.stations().has(:camera)
-    return :lift(:camera)
-  }
+  movable = booth.strips.filter(strip => is_done(strip) and booth.has_room_after(strip.station))
+  strip = try movable.min_by(ticks_to_spare)
+  prove booth.strips.has(strip)
+  prove booth.stations().has(strip.station)
+  strip.station
+}
 
-  if warning(booth) is some(advice) { return advice }
+fn can_start_a_strip(booth: Booth) -> Bool {
+  claim if result { booth.stations().has(:camera) }
 
-  // A strip with no green may still be in its bath, though the arm has been told to move it.
-  if is_soaking_without_green(shift.booth) { return :wait_for_arm }
-
-  // The leading strip has room to move on, so it isn't done, and has a green ahead.
-  if booth.strips.first_where(strip => strip.station.bath is not none) is some(strip) {
-    prove has_room_after(booth, strip.station)
-    prove not is_done(strip) and not needs_warning(strip)
-    return :wait_for_baths
-  }
-
-  if shift.pose() is none { :all_done } else { :wait_for_customer }
+  not booth.resting_at(:camera).is_empty() and booth.has_room_after(:camera)
 }
 
 // What to say about the strips that have no green to wait for.
 fn warning(booth: Booth) -> Advice? {
   claim (result is none) == every strip in booth.strips { not has_only_red_ahead(strip) }
+
+  // It never calls a fresh bath too weak.
+  claim if result is some(:too_weak(station)) and station.bath is some(bath) {
+    booth.strength(bath) < 100
+  }
 
   // It names the one with the least time left, or on a tie the one nearest the slot. That one is
   // too late exactly when its bath was refilled under it.
@@ -173,25 +204,22 @@ fn warning(booth: Booth) -> Advice? {
   }
 
   // The strips are oldest first, which settles a tie.
-  strip = try booth.strips.filter(needs_warning).min_by(ticks_to_spare)
+  strip = try booth.strips.filter(is_not_done_and_has_no_green).min_by(ticks_to_spare)
   was_refilled = strip.current_soak()?.refilled_at is not none
   if was_refilled { :refilled_too_late(strip.station) } else { :too_weak(strip.station) }
 }
 
-fn advise_carrying(booth: Booth, strip: Strip) -> Advice {
-  proved require booth.carried() == strip
-  claim if result.station() is some(to) { booth.can_follow([to]) }
-
-  // A strip needs longer exactly when it isn't done, and there's time to put it back.
-  claim (result is :soak_longer(_)) == (not counts_as_done(strip) and ticks_before_red(strip) >= 8)
-
-  if strip.station != :camera and not is_done(strip) and ticks_to_spare(strip) >= put_back_ticks {
-    return :soak_longer(strip.station)
+fn is_any_bath_in_use(booth: Booth) -> Bool {
+  // The leading strip in the baths always has room to move on, so they can never jam.
+  claim if result {
+    any strip in booth.strips {
+      strip.station.bath is not none and booth.has_room_after(strip.station)
+    }
   }
 
-  if not has_room_after(booth, strip.station) { return :make_room(strip.station) }
-  next = following(strip.station)
-  if booth.drops() > 0 { :drain(next) } else { :pass_on(next) }
+  leader = booth.strips.first_where(strip => strip.station.bath is not none) else return false
+  prove booth.has_room_after(leader.station)
+  true
 }
 
 // The station to send the arm to, unless the advice is to wait.
@@ -209,7 +237,7 @@ fn is_done(strip: Strip) -> Bool {
   strip.current_soak() is some(soak) and soak.is_done(strip.paper())
 }
 
-fn needs_warning(strip: Strip) -> Bool {
+fn is_not_done_and_has_no_green(strip: Strip) -> Bool {
   claim result == has_only_red_ahead(strip)
 
   strip.current_soak() is some(soak)
@@ -221,7 +249,7 @@ fn is_soaking_without_green(booth: Booth) -> Bool {
   claim result == any i, strip in booth.strips { booth.held != i and has_only_red_ahead(strip) }
 
   for i, strip in booth.strips {
-    if booth.held != i and needs_warning(strip) { return true }
+    if booth.held != i and is_not_done_and_has_no_green(strip) { return true }
   }
 
   false
@@ -230,12 +258,4 @@ fn is_soaking_without_green(booth: Booth) -> Bool {
 fn ticks_to_spare(strip: Strip) -> Int {
   soak = strip.current_soak() else panic("only a strip in a bath has a time limit")
   soak.longest(strip.paper()) - soak.ticks
-}
-
-fn has_room_after(booth: Booth, station: Station) -> Bool {
-  claim result
-    == (station is :dryer | :slot
-      or every strip in booth.strips { Int(strip.station) != Int(station) + 1 })
-
-  not (following(station).bath is some(bath) and booth.is_in_use(bath))
 }

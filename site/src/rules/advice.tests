@@ -152,7 +152,7 @@ test "the advice warns of the strip that's nearest its red, and on a tie the one
   for seed in 1..=60 {
     for shift in careless_shift(seed) {
       (:too_weak(station) | :refilled_too_late(station)) = advise(shift) else continue
-      [ahead, behind] = shift.plan().strips.filter(needs_warning) else continue
+      [ahead, behind] = shift.plan().strips.filter(is_not_done_and_has_no_green) else continue
       lead = ticks_to_spare(behind) - ticks_to_spare(ahead)
       expect station == if lead < 0 { behind.station } else { ahead.station }
       if lead == 0 { ties += 1 }

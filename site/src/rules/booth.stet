@@ -70,6 +70,15 @@ pub fn Booth.is_in_use(self, bath: Bath) -> Bool {
   @strips.any(strip => strip.station.bath == bath)
 }
 
+// Whether a strip could move on from a station. Only a bath can be full.
+pub fn Booth.has_room_after(self, station: Station) -> Bool {
+  claim result
+    == (station is :dryer | :slot
+      or every strip in @strips { Int(strip.station) != Int(station) + 1 })
+
+  not (following(station).bath is some(bath) and @is_in_use(bath))
+}
+
 // How many drops are left on the strip that the arm carries.
 pub fn Booth.drops(self) -> Size {
   // A drop falls every three ticks, and counts until it has fallen.
@@ -110,7 +119,7 @@ pub fn Booth.move_at(self, station: Station) -> Move fails Refusal {
   if station == strip.station { return :put_back }
   due = following(strip.station)
   if station != due { fail Refusal.out_of_order(due) }
-  if station.bath is some(bath) and @is_in_use(bath) { fail Refusal.occupied(station) }
+  if not @has_room_after(strip.station) { fail Refusal.occupied(station) }
   :pass_on
 }
 

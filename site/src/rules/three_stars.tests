@@ -20,8 +20,7 @@ test "a player who plans for the papers can earn three stars on the busy shifts"
 fn after_each_move(shift: Shift) -> List<Shift> {
   var shifts = List<Shift>()
   for from in Station.all {
-    if from == :slot { continue }
-    if following(from).bath is some(bath) and shift.booth.is_in_use(bath) { continue }
+    if from == :slot or not shift.booth.has_room_after(from) { continue }
     var next = copy shift
     if from == :camera { wait_for_camera(edit next) }
     if next.booth.resting_at(from).is_empty() { continue }
