@@ -44,7 +44,7 @@ view Cabinet() {
 
   <div id="booth" class="booth" tabindex="-1" on.keydown={keys.guard_controls(event)}>
     <Front/>
-    <section aria-label="Behind the wall"><Stations/><Coach/></section>
+    <section class="behind-wall" aria-label="Behind the wall"><Stations/><Coach/></section>
   </div>
   if sight.are_timers_hidden { <Hold/> }
 }

@@ -64,7 +64,8 @@ test "a small window shows the whole game, while one strip drips and another wai
   expect_marks_on_strips(tab)
 }
 
-// These are the least sizes, and both sides of each one at which the layout changes.
+// These are the least sizes, and both sides of each one at which site/layouts.css changes the
+// layout.
 const widths = [360, 639, 640, 667, 959, 960, 1024, 1056, 2000]
 const heights = [340, 527, 528, 585, 619, 620, 640, 799, 800, 911, 912]
 

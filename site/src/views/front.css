@@ -1,3 +1,5 @@
+/* This is the wide layout. What the others change is in site/layouts.css. */
+
 .front {
   display: flex;
   flex-direction: column;
@@ -109,36 +111,3 @@ small { display: block; color: #5e463b }
 @keyframes flash { from { opacity: 0.95 } }
 @keyframes sit-down { from { translate: -100% 0 } }
 @keyframes pop { from { scale: 0.8; opacity: 0 } }
-
-@media (width < 40rem), (width < 60rem) and (height >= 57rem), (height < 38.75rem) {
-  .front { display: grid; grid-template-columns: 7.2rem 1fr; align-items: center; gap: 0.5rem; padding: 0.5rem; font-size: 0.8rem }
-  .marquee { display: none }
-  .sitting { gap: 0.3rem }
-  .latest { grid-column: 1 / -1; min-height: 0; height: 2.9rem }
-  .reaction .head { width: 2.2rem }
-}
-
-@media (height < 38.75rem), (width < 40rem) and (height < 50rem) {
-  .front { grid-template-columns: 5.4rem minmax(0, 1fr); gap: 0.4rem 0.5rem; padding: 0.4rem }
-  .taken { grid-template-columns: repeat(4, minmax(0, 3.5rem)); gap: 4px }
-  .queue { display: none }
-  .latest { height: 2.5rem }
-  .reaction { padding-block: 0 }
-  small { font-size: 0.75rem }
-}
-
-/* Here only some countdowns take two lines, and the timers below mustn't move when one does. */
-@media (width < 22.5rem), (width < 25rem) and (height >= 50rem) {
-  .countdown { min-height: 2.4em; line-height: 1.2 }
-}
-
-/* The top bar lies over the padding. */
-@media (width >= 40rem) and (height < 38.75rem) {
-  .front { grid-template: 1fr auto / 45% minmax(0, 1fr); padding-top: 2.4rem }
-  .latest { height: 4.2rem }
-}
-
-@media (width >= 60rem) and (33rem <= height < 38.75rem) {
-  .front { grid-template: 1fr auto auto / minmax(0, 1fr) }
-  .cubicle { justify-self: center; width: 13rem }
-}

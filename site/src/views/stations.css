@@ -1,3 +1,5 @@
+/* This is the wide layout. What the others change is in site/layouts.css. */
+
 .stations {
   position: relative;
   display: grid;
@@ -143,17 +145,4 @@ kbd { margin-right: 0.4em; vertical-align: 0.1em }
   .readout { padding-inline: 2px }
   .job { margin-inline: -1px }
   .refills { padding-inline: 0.4rem }
-}
-
-@media (height < 38.75rem), (width < 40rem) and (height < 50rem) {
-  .name { padding: 0; line-height: 1.5rem }
-
-  @container (width < 46rem) {
-    .readout { grid-template-rows: 10px 1.9rem 1.9rem; padding-bottom: 3px }
-    .foot { height: 2.6rem; line-height: 1.25 }
-  }
-}
-
-@media (width >= 40rem) and (height < 38.75rem) {
-  .stations { grid-area: stations; background: var(--panel) }
 }

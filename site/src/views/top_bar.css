@@ -1,15 +1,7 @@
+/* This is the wide layout. What the others change is in site/layouts.css. */
+
 header { display: flex; gap: clamp(0.3rem, 1.2vw, 1rem); align-items: center; min-height: 3.2rem; padding: 0 0.4rem }
 h1 { margin: 0; color: var(--brass); font: italic 700 clamp(0.9rem, 3vw, 1.3rem) var(--font-heading) }
 p { margin: 0; color: var(--dim) }
 .takings { margin-left: auto; white-space: nowrap }
 .takings b { color: var(--cream); font-size: 1.2rem; font-variant-numeric: tabular-nums }
-
-@media (height < 38.75rem), (width < 40rem) and (height < 50rem) {
-  header { min-height: 2.4rem }
-}
-
-@media (width >= 40rem) and (height < 38.75rem) {
-  .playing { gap: 0.3rem; padding-left: 0.6rem }
-  .playing :is(h1, .rota) { display: none }
-  .playing .takings { margin: 0 auto 0 0; color: var(--cream) }
-}
