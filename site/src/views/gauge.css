@@ -11,7 +11,7 @@
   background: #5b4641;
 }
 
-.gauge:not(.blank)::after { content: ""; width: 20%; border-radius: 0 5px 5px 0; background: var(--red) }
+.gauge:not(.blank)::after { content: ""; width: var(--red-width); border-radius: 0 5px 5px 0; background: var(--red) }
 .safe { position: relative; min-width: 3px; background: var(--ready) }
 
 /* The needle passes under the end of the green, since it's wide enough to hide a narrow one. */

@@ -2,13 +2,14 @@
 import /site/src/rules/baths { Soak }
 import /site/src/rules/papers { Paper }
 
-// Every safe span ends this far along its gauge, as a percentage. The red has the rest.
+// Every safe span ends this far along its gauge, as a percentage. The red has the rest, and
+// gauge.css is told how much that is.
 const span_end = 80
 
 pub view Gauge(soak: Soak, paper: Paper, has_needle: Bool = true) {
   longest = soak.longest(paper)
 
-  <span class="gauge">
+  <span class="gauge" style.--red-width="{100 - span_end}%">
     if soak.has_safe_span(paper) {
       <span
         class="safe"

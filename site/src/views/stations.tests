@@ -42,6 +42,7 @@ test "a bath's timer and needle follow its strip through the safe span" {
   tab = first_strip_waiting()
   expect tab.texts(css(".time")) == ["6.0–10.0 s", "4.0–8.0 s", "8.0–15.0 s", "7.0–14.0 s"]
   dip_in_developer(tab)
+  expect tab.attribute(css("#station-developer .gauge"), "style") == "--red-width: 20%;"
   for (time, reading, needle) in [
     (5900ms, "5.9 s Not yet", 47),
     (100ms, "6.0 s Ready", 48),
