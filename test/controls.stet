@@ -1,5 +1,5 @@
 // Checks the pixels of the gauges and the lit stations, which the advice tells the player to watch.
-import ./pixels/bitmap { Pixel, gap }
+import ./pixels/pixel { Pixel, gap }
 import ./pixels/screen { Area, Colors, Picture, Screen, with_screen }
 import /site/src/rules/baths { Bath }
 import /site/src/rules/strip { Station, following }

@@ -1,6 +1,7 @@
 // Checks the pixels of each paper, so that its own look can't be taken for a flaw.
-import ./pixels/bitmap { Bitmap, Pixel, draw_all, noticeable }
+import ./pixels/bitmap { Bitmap, draw_all, noticeable }
 import ./pixels/diagnosis { mean, spread }
+import ./pixels/pixel { Pixel }
 import ./pixels/prints { frame_of, on_each_paper, svg_of }
 import /site/src/rules/look { Fault, Flaw }
 import /site/src/rules/people { Sitting, crowd }

@@ -1,5 +1,5 @@
 // Checks the pixels of prints, so that a flaw can't be named and yet not show.
-import ./pixels/bitmap { Pixel, distance, draw_all, percent_changed }
+import ./pixels/bitmap { distance, draw_all, percent_changed }
 import ./pixels/diagnosis { diagnose }
 import ./pixels/prints { frame_of, on_each_paper, svg_of }
 import /site/src/art/portrait { Portrait }

@@ -1,5 +1,6 @@
 // Names a print's flaw from its pixels alone, as someone would who had a perfect one beside it.
-import ./bitmap { Pixel, noticeable, percent_changed, percent_where }
+import ./bitmap { noticeable, percent_changed, percent_where }
+import ./pixel { Pixel }
 import /site/src/rules/look { Fault }
 
 pub fn diagnose(print: [Pixel], perfect: [Pixel]) -> Fault? {

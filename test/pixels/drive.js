@@ -40,11 +40,6 @@ function finishTransitions() {
   for (const motion of document.getAnimations()) if (motion instanceof CSSTransition) motion.finish()
 }
 
-// Turns a PNG into its pixels. Both are in base64.
-async function pixelsOf(png) {
-  const picture = await createImageBitmap(new Blob([Uint8Array.from(atob(png), c => c.charCodeAt(0))]))
-  const pen = new OffscreenCanvas(picture.width, picture.height).getContext("2d")
-  pen.drawImage(picture, 0, 0)
-  const bytes = pen.getImageData(0, 0, picture.width, picture.height).data
-  return btoa(Array.from(bytes, byte => String.fromCharCode(byte)).join(""))
+function decodePng(base64) {
+  return createImageBitmap(new Blob([Uint8Array.from(atob(base64), c => c.charCodeAt(0))]))
 }

@@ -1,5 +1,5 @@
 // The prints that the checks draw.
-import ./bitmap { Pixel }
+import ./pixel { Pixel }
 import /site/src/art/print { PrintPicture }
 import /site/src/rules/look { Flaw, Look }
 import /site/src/rules/papers { Paper }

@@ -8,7 +8,8 @@ import net
 import settings
 import sockets { Sockets }
 
-import ./bitmap { Pixel, chromium_words }
+import ./chromium { chromium_words }
+import ./pixel { Pixel, pixels_script }
 
 const driver: Str = embed "drive.js"
 
@@ -24,16 +25,24 @@ pub table Colors | forced: Str | scheme: Str {
 // In whole pixels, from the page's top left corner.
 pub data Area { left: Int, top: Int, right: Int, bottom: Int }
 
-// Chromium speaks its DevTools protocol over two streams. `session` names the tab, once there is one.
+// Chromium speaks its DevTools protocol over two streams. `session` names the tab, once there is
+// one.
 pub type Screen { commands: net.ConnId, answers: net.ConnId, session: Text = "" }
 
 pub fn with_screen<E>(check: fn(Screen) -> List<Text> fails E) -> List<Text> {
   :ok(commands, its_input) = Sockets.pair() else panic("there's no stream to Chromium")
   :ok(answers, its_output) = Sockets.pair() else panic("there's no stream from Chromium")
   io.with_temp_folder(folder => {
-    words = chromium_words() + ["--user-data-dir={folder}", "--remote-debugging-pipe"]
-    options = exec.Start { extra_fds: [its_input.id(), its_output.id()], input_permit: exec.any_input(), group: :new_group, parent_death_signal: :kill }
-    :started(chromium) = exec.start(exec.any_command(words), options) else panic("Chromium didn't start")
+    words = chromium_words(folder) + ["--remote-debugging-pipe"]
+    options = exec.Start {
+      extra_fds: [its_input.id(), its_output.id()],
+      input_permit: exec.any_input(),
+      group: :new_group,
+      parent_death_signal: :kill,
+    }
+
+    :started(chromium) =
+      exec.start(exec.any_command(words), options) else panic("Chromium didn't start")
     problems = check(Screen { commands: commands.id(), answers: answers.id() }.open_tab())
     _ = exec.stop(chromium, :term, 5s)
     problems
@@ -42,11 +51,17 @@ pub fn with_screen<E>(check: fn(Screen) -> List<Text> fails E) -> List<Text> {
 
 fn Screen.open_tab(self) -> Screen {
   target = @call("Target.createTarget", `{"url": "about:blank"}`)
-  attached = @call("Target.attachToTarget", json.fill(`{"targetId": ?, "flatten": true}`, json.parse(target).at("targetId").text()))
+  attached = @call(
+    "Target.attachToTarget",
+    json.fill(`{"targetId": ?, "flatten": true}`, json.parse(target).at("targetId").text()),
+  )
   tab = Screen { ..self, session: json.parse(attached).at("sessionId").text() }
   tab.call("Page.enable", `{}`)
   tab.call("Fetch.enable", `{}`)
-  tab.call("Page.addScriptToEvaluateOnNewDocument", json.fill(`{"source": ?}`, driver))
+  tab.call(
+    "Page.addScriptToEvaluateOnNewDocument",
+    json.fill(`{"source": ?}`, pixels_script + driver),
+  )
   tab
 }
 
@@ -74,7 +89,10 @@ fn Screen.send(self, id: Int, method: Str, params: Str) {
 // Returns one whole message or more, without the last one's zero.
 fn Screen.receive(self) -> List<u8> {
   var bytes = List<u8>()
-  while bytes.last() != 0 { bytes.extend(@answers.next() else panic("Chromium has gone")) }
+  while bytes.last() != 0 {
+    bytes.extend(@answers.next() else panic("Chromium has gone"))
+  }
+
   bytes[..bytes.size - 1]
 }
 
@@ -164,10 +182,9 @@ pub fn Screen.picture(self, area: Area) -> Picture {
     area.bottom - area.top,
   )
   shot = @call("Page.captureScreenshot", clip)
-  Picture { area, bytes: json.decode<List<u8>>(@evaluate("pixelsOf({shot}.data)")) }
+  Picture { area, bytes: json.decode<List<u8>>(@evaluate("decodePng({shot}.data).then(pixelsOf)")) }
 }
 
 pub fn Picture.at(self, x: Int, y: Int) -> Pixel {
-  i = 4 * ((y - @area.top) * (@area.right - @area.left) + x - @area.left)
-  Pixel { x, y, red: @bytes[i], green: @bytes[i + 1], blue: @bytes[i + 2], is_solid: true }
+  Pixel.from_bytes(@bytes, (y - @area.top) * (@area.right - @area.left) + x - @area.left, x, y)
 }
