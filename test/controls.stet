@@ -1,5 +1,6 @@
 // Checks the pixels of the gauges and the lit stations, which the advice tells the player to watch.
 import ./pixels/pixel { Pixel, gap }
+import ./pixels/player { expect_timer, first_strip_waiting, press, send }
 import ./pixels/screen { Area, Colors, Picture, Screen, with_screen }
 import /site/src/rules/baths { Bath }
 import /site/src/rules/strip { Station, following }
@@ -31,10 +32,8 @@ fn on_each_device<E>(screen: Screen, check: fn() -> List<Text> fails E) -> List<
 // Pearl's strip can be lifted at 5.0 seconds, and at 6.7 that's advised.
 fn check_first_soak(screen: Screen) -> List<Text> {
   on_each_device(screen, () => {
-    screen.start("Quiet Tuesday", 1)
-    screen.pass(50)
-    for station in ["Camera", "Developer"] { screen.click(station) }
-    screen.pass(66)
+    first_strip_waiting(screen, "Quiet Tuesday", 1)
+    send(screen, [:camera, :developer], 66)
     expect_timer(screen, :developer, "5.0 s Not yet")
     job = screen.areas("#station-developer .job")[0]
     possible = job_color(screen.picture(job), job)
@@ -50,25 +49,24 @@ fn check_first_soak(screen: Screen) -> List<Text> {
 
 // Follows the advice from the camera to the close-up, and looks at every step that it lights.
 fn check_whole_strip(screen: Screen) -> List<Text> {
-  screen.start("Quiet Tuesday", 1)
+  first_strip_waiting(screen, "Quiet Tuesday", 1)
   var problems = List<Text>()
   while screen.areas(".album button").is_empty() {
     if not screen.areas(".advised").is_empty() {
       problems += on_each_device(screen, () => check_stations(screen))
-      screen.click_on(".advised")
+      screen.click(".advised")
     }
 
     screen.pass(10)
   }
 
-  screen.click("Look at Pearl's strip")
+  press(screen, "Look at Pearl's strip")
   problems + on_each_device(screen, () => check_close_up(screen))
 }
 
 // Kofi's Express is safe for one tick in a rinse at 43%, and the strips behind it not at all.
 fn check_weak_rinse(screen: Screen) -> List<Text> {
-  screen.start("New Year's Eve", 16)
-  screen.pass(50)
+  first_strip_waiting(screen, "New Year's Eve", 16)
   for strip in 1..=4 {
     send(screen, [:camera, :developer], 50)
     if strip == 4 { break }
@@ -93,16 +91,6 @@ fn check_weak_rinse(screen: Screen) -> List<Text> {
   send(screen, [:rinse, :fixer], 16)
   expect_timer(screen, :rinse, "Too weak")
   problems + on_each_device(screen, () => check_stations(screen))
-}
-
-fn send(screen: Screen, stations: [Station], ticks: Int) {
-  for station in stations { screen.click(station.title) }
-  screen.pass(ticks)
-}
-
-fn expect_timer(screen: Screen, bath: Bath, reading: Str) {
-  shown = screen.texts("#station-{bath.name} .time")[0]
-  if shown != reading { panic("the {bath.name} says {shown}, and not {reading}") }
 }
 
 fn check_close_up(screen: Screen) -> List<Text> {
