@@ -1,12 +1,12 @@
 // Checks the pixels of the gauges and the lit stations, which the advice tells the player to watch.
+import ./pixels/gauge {
+  SeenGauge, distinct, find_gauge, height_of_page_sample, least_green_width, needle_reach,
+}
 import ./pixels/pixel { Pixel, gap }
 import ./pixels/player { expect_timer, first_strip_waiting, press, send }
 import ./pixels/screen { Area, Colors, Picture, Screen, with_screen }
 import /site/src/rules/baths { Bath }
 import /site/src/rules/strip { Station, following }
-
-// Two colors have to be this far apart to be told at a glance.
-const distinct = 48
 
 fn main() -> u8 {
   problems = with_screen(
@@ -101,8 +101,9 @@ fn check_close_up(screen: Screen) -> List<Text> {
 
 fn check_stations(screen: Screen) -> List<Text> {
   readouts = screen.areas(".readout")
+  (first, last) = (readouts[Int(Station.camera)], readouts[Int(Station.slot)])
   picture =
-    screen.picture(Area { ..readouts[0], top: readouts[0].top - 3, right: readouts[5].right })
+    screen.picture(Area { ..first, top: first.top - height_of_page_sample, right: last.right })
   var problems = Bath.all.flat_map(bath => check_gauge(screen, picture, "#station-{bath.name}"))
   for advised in screen.areas(".advised") {
     others = screen.areas(".job:not(.advised)")
@@ -114,58 +115,49 @@ fn check_stations(screen: Screen) -> List<Text> {
   problems
 }
 
-// This is above the label's words.
+// This is inside the label's rounded corner, and above its words.
 fn job_color(picture: Picture, job: Area) -> Pixel { picture.at(job.left + 6, job.top + 2) }
 
-fn is_green(pixel: Pixel) -> Bool { pixel.green - max(pixel.red, pixel.blue) >= distinct }
-
-fn is_red(pixel: Pixel) -> Bool { pixel.red - max(pixel.green, pixel.blue) >= distinct }
-
-// The gauge in `place` has a bar, a red and any needle. Unless it's too weak, it has a green of 3
-// pixels or more, which ends where the red begins. No two of those look alike.
+// `place` is a selector for what the gauge is in.
 fn check_gauge(screen: Screen, picture: Picture, place: Str) -> List<Text> {
-  box = screen.areas("{place} .gauge")[0]
-  needle = screen.areas("{place} .needle").first().map(area => (area.left + area.right) / 2)
-  row = List.filled_by(box.right - box.left, i => picture.at(box.left + i, box.top + 5))
-  red = row.first_where(is_red) else return ["{place} has no red."]
+  gauge = find_gauge(screen, picture, place)
+  is_too_weak = screen.texts(place)[0].contains("Too weak")
+  problems = check_span(gauge, is_too_weak) + check_contrast(gauge)
+  problems.map(problem => "{place}: {problem}")
+}
 
-  // This is short of any green, and clear of the needle.
-  bar = if needle is some(at) and at < box.left + 8 { row[13] } else { row[3] }
-  var parts: List<(Str, Pixel)> = [("bar", bar), ("red", red)]
-  var problems = List<Text>()
-  greens = row.filter(is_green)
-  if screen.texts(place)[0].contains("Too weak") {
-    if not greens.is_empty() { problems.push("{place} is too weak, and has a green.") }
-  } else {
-    [.., _, _, green] = greens else return ["{place} has less than 3 pixels of green."]
-    parts.push(("green", green))
-
-    // The needle and its edge are 8 pixels wide.
-    is_under_needle = needle is some(at) and at - 5 <= green.x and red.x <= at + 5
-    if green.x + 1 != red.x and not is_under_needle {
-      problems.push("{place}'s green doesn't end at its red.")
-    }
+// A gauge has a red. Unless it's too weak, it has a green that can be seen, which ends at the red.
+fn check_span(gauge: SeenGauge, is_too_weak: Bool) -> List<Text> {
+  red = gauge.red else return ["It has no red."]
+  if is_too_weak {
+    return if gauge.greens.is_empty() { [] } else { ["It's too weak, and has a green."] }
   }
 
-  for (part, color) in parts {
-    if gap(color, picture.at(bar.x, box.top - 3)) < distinct {
-      problems.push("{place}'s {part} looks like the page.")
-    }
+  if gauge.greens.size < least_green_width {
+    return ["It has less than {least_green_width} pixels of green."]
   }
 
-  if needle is some(at) {
-    // Only its tips show where it passes under the end of the green.
-    y = if -4 <= at - row[row.size * 4 / 5].x <= 0 { box.top - 2 } else { box.top + 5 }
-    parts.push(("needle", picture.at(at, y)))
-  }
+  green_end = gauge.greens[gauge.greens.size - 1].x
+  is_under_needle = gauge.needle is some(needle)
+    and needle.x - needle_reach <= green_end
+    and red.x <= needle.x + needle_reach
+  if green_end + 1 == red.x or is_under_needle { [] } else { ["Its green doesn't end at its red."] }
+}
 
-  for i, (part, color) in parts {
-    for (other, other_color) in parts[..i] {
-      if gap(color, other_color) < distinct {
-        problems.push("{place}'s {part} looks like its {other}.")
-      }
-    }
-  }
+// No two parts look alike, and none but the needle, which has a dark edge, looks like the page.
+fn check_contrast(gauge: SeenGauge) -> List<Text> {
+  var bands: List<(Str, Pixel)> = [("bar", gauge.bar)]
+  if gauge.greens.last() is some(green) { bands.push(("green", green)) }
+  if gauge.red is some(red) { bands.push(("red", red)) }
 
+  var problems = lookalikes("page", gauge.page, bands)
+  if gauge.needle is some(needle) { problems += lookalikes("needle", needle, bands) }
+  for i, (name, color) in bands { problems += lookalikes(name, color, bands[..i]) }
   problems
+}
+
+fn lookalikes(name: Str, color: Pixel, others: [(Str, Pixel)]) -> List<Text> {
+  others
+    .filter(((_, other_color)) => gap(color, other_color) < distinct)
+    .map(((other, _)) => "The {other} looks like the {name}.")
 }

@@ -4,7 +4,7 @@ import /site/src/rules/papers { Paper }
 
 // Every safe span ends this far along its gauge, as a percentage. The red has the rest, and
 // gauge.css is told how much that is.
-const span_end = 80
+pub const span_end = 80
 
 pub view Gauge(soak: Soak, paper: Paper, has_needle: Bool = true) {
   longest = soak.longest(paper)
