@@ -161,8 +161,6 @@ fn bath_to_lift_from(booth: Booth) -> Station? {
 
   movable = booth.strips.filter(strip => is_done(strip) and booth.has_room_after(strip.station))
   strip = try movable.min_by(ticks_to_spare)
-  prove booth.strips.has(strip)
-  prove booth.stations().has(strip.station)
   strip.station
 }
 
