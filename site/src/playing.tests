@@ -38,8 +38,8 @@ pub fn send(tab: BrowserTab, station: Str, time: Duration) {
   wait(time)
 }
 
-// `dip`, `lift` and `lift_after` allow for the arm's delay, and the other steps are made of them.
-// So a time that's given to a step, or waited after a dip, is the one that the bath's timer shows.
+// Only `dip`, `lift` and `lift_after` allow for the arm's delay, and every exact soak is made of
+// them. So a soak's time in a test is the one that the bath's timer shows.
 const lowering_time = 400ms
 const raising_time = 400ms
 const time_to_next_station = 400ms
@@ -104,25 +104,4 @@ pub fn rush(tab: BrowserTab) {
     for key in [from, from + 1] { tab.press("{key}") }
     wait(2500ms)
   }
-}
-
-// Ziggy's Glossy, the last of Quiet Tuesday, has just gone into a rinse at 40%, which has no green.
-pub fn glossy_in_spent_rinse() -> BrowserTab {
-  tab = first_strip_waiting()
-  wait(50s)
-  for _ in 0..3 { rush(tab) }
-  dip_wet_in_rinse(tab)
-  tab
-}
-
-// Kofi's Express has just gone into a rinse at 43%, in which it's safe only at 7.0 seconds.
-pub fn express_in_weak_rinse() -> BrowserTab {
-  tab = first_strip_waiting(crowd: 16, rota: :new_year)
-  for _ in 0..3 {
-    rush(tab)
-    wait(1s)
-  }
-
-  dip_wet_in_rinse(tab)
-  tab
 }

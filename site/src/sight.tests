@@ -102,7 +102,7 @@ test "the summary follows the last strip though the page is on the album, and th
   expect tab.texts(css(".count")) == ["1 waiting", "0 done"]
 }
 
-test "the notice is small and in view, and its button brings back the booth and the keys" {
+test "the notice of a hold is small and in view, and its button brings back the booth and the keys" {
   (width, height) = each((360, 585), (667, 340), (1280, 720), (500, 130))
   tab = first_strip_waiting()
   tab.resize(width, height)
@@ -115,7 +115,7 @@ test "the notice is small and in view, and its button brings back the booth and 
   expect shows_a_timer(tab, height) and tab.count(css(".clip [data-strip]")) == 1
 }
 
-test "a reading keeps the clock going by itself, though the developer no longer has one" {
+test "the clock runs while only the rinse's time is in sight, and the developer has none to show" {
   set_time_limit(120s)
   tab = first_strip_waiting()
   tab.resize(1280, 620)

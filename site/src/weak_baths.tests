@@ -1,10 +1,7 @@
 // What the page says about a strip whose bath has little green, or none.
 import test_tabs { BrowserTab, css, wait }
 
-import ./playing {
-  dip, dip_wet_in_rinse, express_in_weak_rinse, glossy_in_spent_rinse, lift_after, rush, send,
-  start_shift,
-}
+import ./playing { dip, dip_wet_in_rinse, first_strip_waiting, lift_after, rush, send, start_shift }
 import ./reading { advice, readout, timer }
 
 with test_tabs
@@ -15,6 +12,27 @@ const let_it_soak = "Let it soak. Lift a strip when its needle is in the green."
 const catch_up = "Let the arm catch up."
 const needs_longer = "That strip needs longer in the rinse. You can put it back."
 const hold_still = "Hold still while it drips, or the drops will weaken the fixer."
+
+// Ziggy's Glossy, the last of Quiet Tuesday, has just gone into a rinse at 40%, which has no green.
+fn glossy_in_spent_rinse() -> BrowserTab {
+  tab = first_strip_waiting()
+  wait(50s)
+  for _ in 0..3 { rush(tab) }
+  dip_wet_in_rinse(tab)
+  tab
+}
+
+// Kofi's Express has just gone into a rinse at 43%, in which it's safe only at 7.0 seconds.
+fn express_in_weak_rinse() -> BrowserTab {
+  tab = first_strip_waiting(crowd: 16, rota: :new_year)
+  for _ in 0..3 {
+    rush(tab)
+    wait(1s)
+  }
+
+  dip_wet_in_rinse(tab)
+  tab
+}
 
 // This is in pixels, and is 0 if the rinse's gauge has no green.
 fn green_width(tab: BrowserTab) -> F64 {
