@@ -1,7 +1,7 @@
-import test_tabs { css, open_tab, wait }
+import test_tabs { becomes_true, css, open_tab, wait }
 
 import ./playing { develop, first_strip_waiting, send }
-import ./reading { advice }
+import ./reading { advice, timer }
 
 with test_tabs
 
@@ -16,6 +16,31 @@ test "the first screen shows four outcomes and three shifts, and the clock waits
   wait(1m)
   tab.click("Start New Year's Eve")
   expect tab.texts(css(".count")) == ["0 waiting", "0 done"] and tab.count(css(".mount")) == 10
+}
+
+test "README.md's first strip comes out perfect, for a player who takes a second over each key" {
+  set_time_limit(120s)
+  tab = first_strip_waiting()
+  wait(1s)
+  for key in ["1", "2"] { tab.press(key) }
+  wait(1600ms)
+  for (bath, seconds, lift_key, label, next_key) in [
+    ("Developer", 6, "2", "Dip Pearl", "3"),
+    ("Rinse", 4, "3", "Dip Pearl", "4"),
+    ("Fixer", 8, "4", "Hang Pearl", "5"),
+    ("Dryer", 7, "5", "Deliver Pearl", "6"),
+  ] {
+    wait(1s * seconds)
+    expect timer(tab, bath) == "{seconds}.0 s Ready"
+    wait(1s)
+    tab.press(lift_key)
+    expect becomes_true(3s, () => tab.texts(css(".advised")) == [label])
+    wait(1s)
+    tab.press(next_key)
+    wait(800ms)
+  }
+
+  expect tab.texts(css(".reaction q, .caption")) == ["That's going in my wallet!", "Perfect $1.00"]
 }
 
 test "a whole shift ends in a summary, and the next one starts afresh" {
