@@ -1,4 +1,6 @@
 // Checks the pixels of prints, so that a flaw can't be named and yet not show.
+import tasks
+
 import ./pixels/bitmap { distance, draw_all, percent_changed }
 import ./pixels/diagnosis { diagnose }
 import ./pixels/prints { frame_of, on_each_paper, svg_of }
@@ -8,7 +10,10 @@ import /site/src/rules/people { Expression, Face, Person, Sitting, crowd }
 
 fn main() -> u8 {
   sittings = crowd(1, 4)
-  problems = sittings.flat_map(on_each_paper).flat_map(check_each_flaw)
+
+  // Most of the time goes on waiting for Chromium, so a few draw at once.
+  found = tasks.map(sittings.flat_map(on_each_paper), max_tasks: 3, check_each_flaw)
+  problems = found.flat_map(some_problems => some_problems)
     + on_each_paper(sittings[0]).flat_map(check_pairs_of_flaws)
     + check_frames(sittings[0])
     + check_expressions(sittings[0].person)
